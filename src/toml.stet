@@ -1,0 +1,75 @@
+// TOML's values and keys, and how to write them.
+
+pub table Kind | description: Str {
+  string       | "a string"
+  integer      | "an integer"
+  float        | "a float"
+  boolean      | "a boolean"
+  datetime     | "a datetime"
+  date         | "a date"
+  time         | "a time"
+}
+
+// Nothing here computes with a scalar, so it's kept as text: a string's own characters, or one
+// fixed spelling of any other value. So 0x10 equals 16, and nan equals itself.
+pub data Scalar { kind: Kind, text: Text }
+
+pub type Value = scalar(Scalar) | array(List<Value>) | table(Map<Text, Value>)
+
+// The names that lead through nested tables. `a.b` has two, and `"a.b"` has one.
+pub type Key = List<Text>
+
+// Returns what's at `key` below this value. The items of an array have no keys.
+pub fn Value.at(self, key: [Text]) -> read Value? {
+  from self
+
+  [name, ..] = key else return self
+  :table(entries) = self else return none
+  (try entries.get(name)).at(key[1..])
+}
+
+pub fn Value.description(self) -> Str {
+  match self {
+    :scalar(scalar) => scalar.kind.description
+    :array(_) => "an array"
+    :table(_) => "a table"
+  }
+}
+
+// Writes the value as one line of TOML, which is safe to show in a terminal.
+pub fn Value.written(self) -> Text {
+  match self {
+    :scalar(scalar) => if scalar.kind == :string { quoted(scalar.text) } else { scalar.text }
+    :array(items) => "[{items.map(item => item.written()).join(", ")}]"
+    :table(entries) if entries.is_empty() => "\{}"
+    :table(entries) => {
+      pairs = entries.map((name, value) => "{written_name(name)} = {value.written()}")
+      "\{ {pairs.join(", ")} }"
+    }
+  }
+}
+
+pub fn written_key(key: [Text]) -> Text { key.map(name => written_name(name)).join(".") }
+
+pub fn written_name(name: Str) -> Text {
+  is_bare = not name.is_empty()
+    and name.bytes.all(byte => byte.is_letter() or byte.is_digit() or byte is '_' | '-')
+  if is_bare { name } else { quoted(name) }
+}
+
+pub fn quoted(text: Str) -> Text {
+  var output = "\""
+  for char in text.chars {
+    match char {
+      '"' => output.add(`\"`)
+      '\\' => output.add(`\\`)
+      '\n' => output.add(`\n`)
+      '\t' => output.add(`\t`)
+      _ if not char.is_unsafe_to_print() => output.push_char(char)
+      _ if Int(char) <= 0xffff => output.add("\\u{Int(char).hex(4)}")
+      else => output.add("\\U{Int(char).hex(8)}")
+    }
+  }
+
+  output + "\""
+}
