@@ -1,0 +1,85 @@
+// Parses TOML through Python, and limits the size and depth of what comes back.
+import printf
+import ./parser { Node, Parser }
+import ./toml { Key, Value }
+
+pub const max_bytes = 1 << 20
+pub const max_values = 100_000  // Tables and arrays count, as well as what's in them.
+pub const max_depth = 32
+
+// Reports write each key in full, so one huge table name could be repeated for every value below
+// it.
+pub const max_key_bytes = 1_000
+
+pub data Document { root: Value, byte_count: Size, value_count: Size }
+
+pub type ParseError =
+  | not_toml(Text)
+  | too_many_bytes
+  | too_many_values
+  | too_deep
+  | key_too_long
+  | timed_out
+  | parser_broke
+
+pub fn ParseError.message(self) -> Text {
+  match self {
+    :not_toml(reason) => "can't be parsed as TOML: {printf.replace_control_chars(reason)}"
+    :too_many_bytes => "has more than {max_bytes.with_commas()} bytes"
+    :too_many_values => "has more than {max_values.with_commas()} values"
+    :too_deep => "is nested more than {max_depth} levels deep"
+    :key_too_long => "has a key of more than {max_key_bytes.with_commas()} bytes"
+    :timed_out => "took too long to parse"
+    :parser_broke => "got no usable answer from the parser"
+  }
+}
+
+pub fn parse(source: Str) -> Document {
+  if source.size > max_bytes { fail ParseError.too_many_bytes }
+
+  nodes = match Parser.parse(source) {
+    :ok(nodes) => nodes
+    :failed(rejected) => fail ParseError.not_toml(rejected.message)
+    :timed_out => fail ParseError.timed_out
+    :canceled | :malformed => fail ParseError.parser_broke
+  }
+
+  Document { root: build_root(nodes), byte_count: source.size, value_count: nodes.size }
+}
+
+fn build_root(nodes: [Node]) -> Value {
+  if nodes.size > max_values { fail ParseError.too_many_values }
+
+  var next: Size = 0
+  root = build(nodes, edit next, 0, 0)
+  if root is not :table(_) or next != nodes.size { fail ParseError.parser_broke }
+
+  root
+}
+
+// Builds the value that starts at `nodes[next]`, and moves `next` past it. That value is inside
+// `depth` tables and arrays, and the names in its key have `key_bytes` bytes in all.
+fn build(nodes: [Node], edit next: Size, depth: Size, key_bytes: Int) -> Value {
+  if depth > max_depth { fail ParseError.too_deep }
+  if key_bytes > max_key_bytes { fail ParseError.key_too_long }
+
+  node = nodes.get(next) else fail ParseError.parser_broke
+  next += 1
+  match node {
+    :scalar(scalar) => :scalar(scalar)
+    :array(size) => {
+      var items = List<Value>()
+      for _ in 0..size { items.push(build(nodes, edit next, depth + 1, key_bytes)) }
+      :array(items)
+    }
+    :table(names) => {
+      var entries = Map<Text, Value>()
+      for name in names {
+        if entries.has(name) { fail ParseError.parser_broke }
+        entries[name] = build(nodes, edit next, depth + 1, key_bytes + name.size)
+      }
+
+      :table(entries)
+    }
+  }
+}

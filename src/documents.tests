@@ -1,0 +1,72 @@
+import ./toml { Scalar }
+
+fn reworded(value: Str) -> Text {
+  (parse("x = {value}").root.at(["x"]) else panic("x was set")).written()
+}
+
+test "each kind of value comes back in one spelling" {
+  expect reworded(`[0x10, +1_000, 1e3, -0.0, +nan, -inf, true, 'a\b', "\u00e9"]`)
+    == `[16, 1000, 1000.0, -0.0, nan, -inf, true, "a\\b", "é"]`
+  expect reworded("[2027-01-06 05:00:00Z, 2027-01-06T05:00:00, 0001-01-06, 05:00:00.5]")
+    == "[2027-01-06T05:00:00+00:00, 2027-01-06T05:00:00, 0001-01-06, 05:00:00.500000]"
+}
+
+test "headers, dotted keys and inline tables mean the same" {
+  source = each("[a.b]\nc = 1\nd = 2", "a.b.d = 2\na.b.c = 1", "[a]\nb = \{ c = 1, d = 2 }")
+  expect parse(source).root == parse("a = \{ b = \{ c = 1, d = 2 } }").root
+}
+
+test "any string can be written, and read back as a name and as a value" (text: Text) {
+  source = "{toml.written_name(text)} = {toml.quoted(text)}"
+  if text.size > 1000 {
+    expect parse(source) fails :key_too_long
+  } else {
+    expect parse(source).root.at([text]) == :scalar(Scalar { kind: :string, text })
+  }
+}
+
+test "a broken document is refused, with its line" {
+  expect parse("a = 1\nb = ?\n") fails :not_toml("Invalid value (at line 2, column 5)")
+  expect parse(each("a = 1\na = 2", "a = \0", "a = {"9".repeat(5000)}")) fails :not_toml(_)
+}
+
+fn nested_arrays(depth: Size) -> Text { "a = {"[".repeat(depth)}{"]".repeat(depth)}" }
+
+test "the depth is limited" {
+  expect parse("{"a.".repeat(31)}a = 1").value_count == 33
+  expect parse("{"a.".repeat(32)}a = 1") fails :too_deep
+  expect parse(nested_arrays(32)).value_count == 33
+  expect parse(nested_arrays(33)) fails :too_deep
+  expect parse(nested_arrays(5000)) fails :not_toml("it's nested too deeply")
+}
+
+test "the size is limited" {
+  expect parse("#".repeat(1_048_576)).byte_count == 1_048_576
+  expect parse("#".repeat(1_048_577)) fails :too_many_bytes
+  expect parse("a = [{"0,".repeat(99_998)}]").value_count == 100_000
+  expect parse("a = [{"0,".repeat(99_999)}]") fails :too_many_values
+  expect parse("[{"a".repeat(999)}]\nb = 1").value_count == 3
+  expect parse("[{"a".repeat(999)}]\nbc = 1") fails :key_too_long
+}
+
+test "an answer that isn't exactly one table is refused" {
+  empty: Node = :table([])
+  Parser.parse.answer_next(
+    each(
+      :ok([]),
+      :ok([:array(0)]),
+      :ok([empty, empty]),
+      :ok([:table(["a"])]),
+      :ok([:table(["a", "a"]), empty, empty]),
+      :ok([:table(["a"]), :array(1 << 50)]),
+      :malformed,
+      :canceled,
+    )
+  )
+  expect parse("") fails :parser_broke
+}
+
+test "a parse that takes too long is refused" {
+  Parser.parse.answer_next(:timed_out)
+  expect parse("") fails :timed_out
+}
