@@ -1,0 +1,88 @@
+// A schema looks like the files that it describes, with a type's name in place of each value:
+//
+//     hosts = ["string"]
+//     http.timeout = "integer"
+//     labels."*" = "string"
+import ./toml { Kind, Value }
+
+pub type Shape = scalar(Kind) | array(Shape) | table(Map<Text, Shape>)
+
+// In a table of the schema, this stands for every name that the table doesn't list.
+const any_name = "*"
+
+pub data InvalidSchema { message: Text }
+
+pub fn read_shape(value: Value, place: Str = "") -> Shape {
+  match value {
+    :scalar(scalar) if scalar.kind == :string and Kind.from_name(scalar.text) is some(kind) =>
+      :scalar(kind)
+    :scalar(_) => {
+      kinds = Kind.all.map(kind => toml.quoted(kind.name)).join(", ")
+      fail InvalidSchema { message: "{place} is {value.written()}, and should be one of {kinds}" }
+    }
+    :array(items) => {
+      [item] = items else fail InvalidSchema {
+        message: "{place} should hold exactly one type, as in [\"string\"]",
+      }
+
+      :array(read_shape(item, "{place}[0]"))
+    }
+    :table(entries) => {
+      var fields = Map<Text, Shape>()
+      for name, entry in entries { fields[name] = read_shape(entry, place_of(place, name)) }
+      :table(fields)
+    }
+  }
+}
+
+fn place_of(parent: Str, name: Str) -> Text {
+  if parent.is_empty() { toml.written_name(name) } else { "{parent}.{toml.written_name(name)}" }
+}
+
+// Returns the shape of what may be at `key`, or none if the schema doesn't allow that key.
+pub fn Shape.at(self, key: [Text]) -> read Shape? {
+  from self
+
+  [name, ..] = key else return self
+  :table(fields) = self else return none
+  (try field_for(fields, name)).at(key[1..])
+}
+
+fn field_for(fields: Map<Text, Shape>, name: Str) -> read Shape? {
+  from fields
+
+  if fields.has(name) { fields.get(name) } else { fields.get(any_name) }
+}
+
+fn Shape.description(self) -> Str {
+  match self {
+    :scalar(kind) => kind.description
+    :array(_) => "an array"
+    :table(_) => "a table"
+  }
+}
+
+// Describes each part of `value` that has the wrong type, or a name that the schema doesn't allow.
+// An unknown name is a mistake because a misspelled setting would let a lower layer win.
+pub fn mismatches(value: Value, shape: Shape, place: Str = "") -> List<Text> {
+  if value is :scalar(scalar) and shape is :scalar(kind) and scalar.kind == kind { return [] }
+
+  var found = List<Text>()
+  if value is :array(items) and shape is :array(item_shape) {
+    for index, item in items {
+      found.append(mismatches(item, item_shape, "{place}[{index}]"))
+    }
+  } else if value is :table(entries) and shape is :table(fields) {
+    for name, entry in entries {
+      if field_for(fields, name) is some(field) {
+        found.append(mismatches(entry, field, place_of(place, name)))
+      } else {
+        found.push("{place_of(place, name)} isn't in the schema")
+      }
+    }
+  } else {
+    found.push("{place} should be {shape.description()}, but is {value.description()}")
+  }
+
+  found
+}
