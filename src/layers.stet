@@ -1,0 +1,53 @@
+// Merges an environment's layers, and keeps the history of each setting.
+//
+// Tables are merged name by name, at every depth. Anything else is a setting, which a higher layer
+// replaces whole. That includes an array, so every setting has exactly one source.
+import ./documents { Document }
+import ./toml { Key, Value }
+
+pub data Layer { file: Text, document: Document }
+
+// The layers go from lowest to highest. Environments often share one, so it's frozen.
+pub data Environment { name: Text, layers: List<Frozen<Layer>> }
+
+// A file, and the value that it gives to some setting.
+pub data Origin { file: Text, value: Value }
+
+// `overridden` goes from lowest to highest.
+pub data History { winner: Origin, overridden: List<Origin> }
+
+pub fn Layer.setting(self, key: [Text]) -> read Value? {
+  from self
+
+  value = try @document.root.at(key)
+  if value is :table(_) { none } else { value }
+}
+
+// Returns none if no layer sets `key`.
+pub fn Environment.history(self, key: [Text]) -> History? {
+  var origins = List<Origin>()
+  for layer in @layers {
+    if layer.setting(key) is some(value) { origins.push(Origin { file: layer.file, value }) }
+  }
+
+  winner = try origins.pop()
+  History { winner, overridden: origins }
+}
+
+// Lists the settings at or below `prefix` that any layer sets, sorted.
+pub fn Environment.keys(self, prefix: [Text]) -> List<Key> {
+  var keys = Set<Key>()
+  for layer in @layers {
+    if layer.document.root.at(prefix) is some(value) { add_keys(value, prefix, edit keys) }
+  }
+
+  keys.keys().sorted()
+}
+
+fn add_keys(value: Value, key: [Text], edit keys: Set<Key>) {
+  if value is :table(entries) {
+    for name, entry in entries { add_keys(entry, key + [name], edit keys) }
+  } else {
+    _ = keys.add(key)
+  }
+}
