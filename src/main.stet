@@ -4,6 +4,9 @@
 import cli
 import io
 import ./folder { Broken, Folder, Source }
+import ./question { BadQuestion, bad_question }
+import ./report
+import ./toml { Key }
 
 // Explains which file set each value in a folder of layered TOML files.
 data Options {
@@ -14,6 +17,8 @@ data Options {
 }
 
 type Command =
+  // show who set a value, a table's values, or all of them
+  | explain(environment: Text, key: Text?)
   | check  // check every environment's files against the schema
 
 Options is cli.Cli {
@@ -23,6 +28,23 @@ Options is cli.Cli {
 fn source(chosen: cli.File?, folder: Path, usual_name: Str) -> Source {
   if chosen is some(file) { return Source { name: file.text(), path: file.path() } }
   Source { name: usual_name, path: "{folder}/{usual_name}" }
+}
+
+// Returns the environment's position in the order file.
+fn find_environment(config: Folder, name: Str) -> Size {
+  names = config.order.keys()
+  names.find(name) else {
+    known = names.map(each => toml.written_name(each)).join(", ")
+    fail bad_question("there's no environment named {toml.written_name(name)}, only {known}")
+  }
+}
+
+// Only this environment's files are read, so that a mistake in another's doesn't hold up the
+// answer.
+fn explain(config: Folder, name: Str, typed_key: Text?) -> Text {
+  files = config.order.values()[find_environment(config, name)]
+  key: Key = if typed_key is some(typed) { question.read_key(typed, config.shape) } else { [] }
+  report.explanation(config.load(Map.of_pairs([(name, files)]))[0], key, config.order)
 }
 
 fn check(config: Folder) -> Text {
@@ -39,6 +61,7 @@ fn answer(options: Options) -> Text {
   )
 
   match options.command {
+    :explain(name, key) => explain(config, name, key)
     :check => check(config)
   }
 }
@@ -50,7 +73,13 @@ fn complain(exit_code: u8, lines: [Text]) -> u8 {
 
 fn main() -> u8 {
   options = cli.read<Options>("whoset") catch e { return cli.report(e) }
-  output = answer(options) catch e { return complain(1, e.problems) }
+  output = answer(options) catch e {
+    return match e {
+      Broken(broken) => complain(1, broken.problems)
+      BadQuestion(bad) => complain(2, bad.problems)
+    }
+  }
+
   io.with_stdout(add => add(output)) catch e { return complain(3, ["output was lost: {e}"]) }
   0
 }

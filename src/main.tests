@@ -74,6 +74,81 @@ test "the order and the schema can be kept elsewhere, and their mistakes are nam
   })
 }
 
+const production_layers =
+  "Layers of production, lowest first: defaults.toml, cloud.toml, production.toml"
+
+test "explain shows the winner, and every value that it overrode" with scenarios {
+  with_tool(() => {
+    expect run_command("c explain production http.timeout") == answered("""
+      {production_layers}
+
+      http.timeout = 5
+        set by     production.toml
+        overrides  10 from cloud.toml
+        overrides  30 from defaults.toml
+        to change  edit production.toml, which no other environment uses
+      """)
+  })
+}
+
+test "explain shows the rule for arrays" with scenarios {
+  with_tool(() => {
+    expect run_command("c explain production hosts") == answered("""
+      {production_layers}
+
+      hosts = ["c"]
+        set by     production.toml
+        overrides  ["a", "b"] from defaults.toml
+        rule       arrays are replaced whole, so no items come from lower layers
+        to change  edit production.toml, which no other environment uses
+      """)
+  })
+}
+
+test "explain shows all of a table, or of an environment" with scenarios {
+  with_tool(() => {
+    write_file("c/defaults.toml", "[http]\ntimeout = 30\nretry.limit = 3")
+    expect run_command(each("c explain staging http", "c explain staging")) == answered("""
+      Layers of staging, lowest first: defaults.toml, cloud.toml
+
+      http.retry.limit = 3
+        set by     defaults.toml
+        to change  edit defaults.toml, which is shared with 2 other environments
+
+      http.timeout = 10
+        set by     cloud.toml
+        overrides  30 from defaults.toml
+        to change  edit cloud.toml, which is shared with 1 other environment
+      """)
+  })
+}
+
+test "explain tells an unset key from a mistyped one" with scenarios {
+  with_tool(() => {
+    expect run_command("c explain production log.level")
+      == answered("{production_layers}\n\nNo layer sets log.level.")
+    expect run_command("c explain production log.levle")
+      == refused(2, ["log.levle isn't in the schema"])
+    expect run_command("c explain prod")
+      == refused(2, ["there's no environment named prod, only production, staging, dev"])
+  })
+}
+
+test "a bad layer stops the answer for its own environments, and no others" with scenarios {
+  with_tool(() => {
+    staging = run_command("c explain staging")
+    for damage in [
+      "http.timeout = ", "http.timeout = '5'", "http.timout = 5", "http = 5", "hosts = 1",
+    ] {
+      write_file("c/production.toml", damage)
+      result = run_command("c explain production http.timeout")
+      expect result.exit_code == 1 and result.stdout == ""
+      expect result.stderr.starts_with("whoset: production.toml: ")
+      expect run_command("c explain staging") == staging
+    }
+  })
+}
+
 test "a reader that goes away ends the tool with 141" with scenarios {
   with_tool(() => {
     process = start_command("c check")
