@@ -23,6 +23,17 @@ pub fn Layer.setting(self, key: [Text]) -> read Value? {
   if value is :table(_) { none } else { value }
 }
 
+// Returns the layer whose value wins. Unlike `history`, this copies nothing.
+pub fn Environment.source(self, key: [Text]) -> read Layer? {
+  from self
+
+  for layer in reverse @layers {
+    if layer.setting(key) is not none { return layer.value }
+  }
+
+  none
+}
+
 // Returns none if no layer sets `key`.
 pub fn Environment.history(self, key: [Text]) -> History? {
   var origins = List<Origin>()
