@@ -1,5 +1,6 @@
 // Reads what the operator typed. tomllib parses it, so it means what it would in a file.
 import system
+import ./advice { Proposal }
 import ./documents
 import ./schema { Shape }
 import ./toml { Key, Scalar, Value }
@@ -25,6 +26,31 @@ pub fn read_key(typed: Str, shape: Shape) -> Key {
   }
 
   key
+}
+
+// Reads a value for one setting, and holds it to the same schema and limits as a file.
+pub fn read_proposal(typed_key: Str, typed_value: Str, shape: Shape) -> Proposal {
+  key = read_key(typed_key, shape)
+  name = toml.written_key(key)
+  if shape.at(key) is some(:table(_)) {
+    fail bad_question("{name} is a table, so name one of the settings in it")
+  }
+
+  // A shell strips quotes, so a string may come without them.
+  text = exact_text(typed_value)
+  is_bare_string = shape.at(key) is some(:scalar(:string)) and text.get(0) is not some('"' | '\'')
+  line = "{name} = {if is_bare_string { toml.quoted(text) } else { text }}"
+
+  not_a_value = bad_question("{toml.quoted(text)} isn't a TOML value")
+  document = documents.parse(line) catch e {
+    fail if e is :not_toml(_) { not_a_value } else { bad_question("the value {e.message()}") }
+  }
+
+  problems = schema.mismatches(document.root, shape)
+  if not problems.is_empty() { fail BadQuestion { problems } }
+
+  (_, value) = only_setting(document.root) else fail not_a_value
+  Proposal { key, value }
 }
 
 // Returns none unless the tables hold exactly one setting, and nothing else.

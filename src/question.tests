@@ -20,3 +20,32 @@ test "a key that isn't UTF-8 is refused" {
   typed = system.decode_file_name(concat(["labels.'", [0xff], "'"]))
   expect read_key(typed, sample()) fails BadQuestion { .. }
 }
+
+fn proposed(key: Str, value: Str) -> Text { read_proposal(key, value, sample()).value.written() }
+
+test "a value is TOML, but a string needs no quotes" {
+  expect proposed("a", "0x10") == "16"
+  expect proposed("servers", "[\{port=80}]") == "[\{ port = 80 }]"
+  expect proposed("name", each("10", `"10"`, "'10'")) == `"10"`
+  expect proposed("name", "it's # 1\na = 2") == `"it's # 1\na = 2"`
+  expect proposed("name", "") == `""`
+}
+
+test "a value of the wrong type is refused" {
+  expect proposed("a", "1.5") fails BadQuestion {
+    problems: ["a should be an integer, but is a float"],
+  }
+
+  expect proposed("servers", "[\{prot=80}]") fails BadQuestion {
+    problems: ["servers[0].prot isn't in the schema"],
+  }
+
+  expect proposed("labels", "\{}") fails BadQuestion {
+    problems: ["labels is a table, so name one of the settings in it"],
+  }
+}
+
+test "anything but one value is refused" {
+  expect proposed("a", each("", "five", "1\nname = 'x'", "1\n[labels]")) fails BadQuestion { .. }
+  expect proposed("name", each("'open", system.decode_file_name([0xff]))) fails BadQuestion { .. }
+}
