@@ -23,6 +23,12 @@ pub fn Layer.setting(self, key: [Text]) -> read Value? {
   if value is :table(_) { none } else { value }
 }
 
+pub fn Environment.layer(self, file: Str) -> read Layer {
+  from self
+
+  (@layers.first_where(layer => layer.file == file) else panic("the file is a layer")).value
+}
+
 // Returns the layer whose value wins. Unlike `history`, this copies nothing.
 pub fn Environment.source(self, key: [Text]) -> read Layer? {
   from self

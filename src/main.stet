@@ -3,6 +3,7 @@
 // Explains which layer of configuration supplied each setting, and which file to edit to change it.
 import cli
 import io
+import ./advice
 import ./folder { Broken, Folder, Source }
 import ./question { BadQuestion, bad_question }
 import ./report
@@ -19,6 +20,7 @@ data Options {
 type Command =
   // show who set a value, a table's values, or all of them
   | explain(environment: Text, key: Text?)
+  | suggest(environment: Text, key: Text, value: Text)  // say which file to edit to get a value
   | check  // check every environment's files against the schema
 
 Options is cli.Cli {
@@ -47,6 +49,17 @@ fn explain(config: Folder, name: Str, typed_key: Text?) -> Text {
   report.explanation(config.load(Map.of_pairs([(name, files)]))[0], key, config.order)
 }
 
+// Every environment is read, since an edit's effects can't be told while one of them is broken.
+fn suggest(config: Folder, name: Str, typed_key: Str, typed_value: Str) -> Text {
+  target = find_environment(config, name)
+  proposal = question.read_proposal(typed_key, typed_value, config.shape)
+  environments = config.load(config.order)
+  found = advice.advise(environments, target, proposal)
+    else return report.no_edit_needed(environments[target], proposal)
+
+  report.suggestion(environments, target, proposal, found)
+}
+
 fn check(config: Folder) -> Text {
   environments = config.load(config.order)
   "Checked {environments.size.with_noun("environment", "environments")}, and found no problems.\n"
@@ -62,6 +75,7 @@ fn answer(options: Options) -> Text {
 
   match options.command {
     :explain(name, key) => explain(config, name, key)
+    :suggest(name, key, value) => suggest(config, name, key, value)
     :check => check(config)
   }
 }

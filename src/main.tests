@@ -149,6 +149,83 @@ test "a bad layer stops the answer for its own environments, and no others" with
   })
 }
 
+test "suggest names the edit, and making it gives the value" with scenarios {
+  with_tool(() => {
+    expect run_command("c suggest staging http.timeout 20") == answered("""
+      To get http.timeout = 20 in staging, edit cloud.toml:
+        change http.timeout from 10 to 20
+
+      No other environment is affected.
+
+      The other layers:
+        defaults.toml would be overridden by cloud.toml
+      """)
+    write_file("c/cloud.toml", "http.timeout = 20")
+    expect run_command("c suggest staging http.timeout 20")
+      == answered("No edit is needed: http.timeout = 20 in staging already, set by cloud.toml.")
+  })
+}
+
+test "suggest mentions every environment that's affected" with scenarios {
+  with_tool(() => {
+    write_file(
+      "c/order.toml",
+      order_file + "\nqa = ['dev.toml', 'cloud.toml']\neu = ['cloud.toml']",
+    )
+    expect run_command("c suggest staging log.level debug") == answered("""
+      To get log.level = "debug" in staging, edit defaults.toml:
+        at the top of the file, add log.level = "debug"
+
+      The value also changes in:
+        production (now unset)
+
+      The other layers:
+        cloud.toml would work too, and change the value in production, eu, and become the source in qa
+      """)
+    expect run_command("c suggest eu log.level debug") == answered("""
+      To get log.level = "debug" in eu, edit cloud.toml:
+        at the top of the file, add log.level = "debug"
+
+      The value also changes in:
+        production, staging (now unset)
+      The value stays the same, but will come from cloud.toml, in:
+        qa (now "debug" from dev.toml)
+      """)
+  })
+}
+
+test "a new setting goes in the deepest table that the file has" with scenarios {
+  with_tool(() => {
+    expect run_command("c suggest production http.retry.limit -1") == answered("""
+      To get http.retry.limit = -1 in production, edit production.toml:
+        in the table http, add retry.limit = -1
+
+      No other environment is affected.
+
+      The other layers:
+        cloud.toml would work too, and change the value in staging
+        defaults.toml would work too, and change the value in staging, dev
+      """)
+  })
+}
+
+test "suggest shows the rule for arrays" with scenarios {
+  with_tool(() => {
+    expect run_command("c suggest dev hosts []").stdout
+      .contains("add hosts = []\n  (arrays are replaced whole")
+  })
+}
+
+test "suggest refuses a wrong type, or to guess about a broken environment" with scenarios {
+  with_tool(() => {
+    expect run_command("c suggest dev http.timeout true")
+      == refused(2, ["http.timeout should be an integer, but is a boolean"])
+    remove_file("c/production.toml")
+    expect run_command("c suggest dev http.timeout 1")
+      == refused(1, ["production.toml: can't be read: no such file or folder"])
+  })
+}
+
 test "a reader that goes away ends the tool with 141" with scenarios {
   with_tool(() => {
     process = start_command("c check")

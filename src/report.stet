@@ -1,7 +1,8 @@
 // Words the answers.
-import ./layers { Environment, History }
+import ./advice { Advice, Edit, Proposal }
+import ./layers { Environment, History, Layer }
 import ./order { Order }
-import ./toml
+import ./toml { Value }
 
 const array_rule = "arrays are replaced whole, so no items come from lower layers"
 
@@ -38,7 +39,7 @@ fn count_users(order: Order) -> Map<Text, Int> {
 
 fn setting(key: [Text], history: History, other_users: Int) -> Text {
   winner = history.winner
-  var output = "{toml.written_key(key)} = {winner.value.written()}\n  set by     {winner.file}\n"
+  var output = "{assignment(key, winner.value)}\n  set by     {winner.file}\n"
   for origin in reverse history.overridden {
     output.add("  overrides  {origin.value.written()} from {origin.file}\n")
   }
@@ -52,4 +53,130 @@ fn setting(key: [Text], history: History, other_users: Int) -> Text {
   }
 
   output + "  to change  edit {winner.file}, {sharing}\n"
+}
+
+pub fn no_edit_needed(environment: Environment, proposal: Proposal) -> Text {
+  source = environment.source(proposal.key) else panic("the environment has the value")
+  "No edit is needed: {goal(environment, proposal)} already, set by {source.file}.\n"
+}
+
+pub fn suggestion(
+  environments: [Environment],
+  target: Size,
+  proposal: Proposal,
+  advice: Advice,
+) -> Text {
+  environment = environments[target]
+  best = advice.edits[advice.best]
+  var output = "To get {goal(environment, proposal)}, edit {best.file}:\n"
+  output.add("  {instruction(environment.layer(best.file), proposal)}\n")
+  if proposal.value is :array(_) { output.add("  ({array_rule})\n") }
+
+  output.add("\n")
+  output.add(side_effects(environments, best, proposal.key))
+  if environment.layers.size > 1 {
+    output.add("\nThe other layers:\n")
+    output.add(alternatives(environments, environment, advice, proposal.key))
+  }
+
+  output
+}
+
+fn goal(environment: Environment, proposal: Proposal) -> Text {
+  "{assignment(proposal.key, proposal.value)} in {toml.written_name(environment.name)}"
+}
+
+fn assignment(key: [Text], value: Value) -> Text { "{toml.written_key(key)} = {value.written()}" }
+
+// TOML doesn't let a table be defined twice, so a new line goes in the deepest one that's there.
+fn instruction(layer: Layer, proposal: Proposal) -> Text {
+  key = proposal.key
+  if layer.setting(key) is some(current) {
+    return "change {toml.written_key(key)} from {current.written()} to {proposal.value.written()}"
+  }
+
+  for depth in reverse 1..key.size {
+    if layer.document.root.at(key[..depth]) is not none {
+      return "in the table {toml.written_key(key[..depth])}, add {assignment(key[depth..], proposal.value)}"
+    }
+  }
+
+  "at the top of the file, add {assignment(key, proposal.value)}"
+}
+
+fn side_effects(environments: [Environment], best: Edit, key: [Text]) -> Text {
+  if best.changed.is_empty() and best.taken_over.is_empty() {
+    return "No other environment is affected.\n"
+  }
+
+  var output = ""
+  if not best.changed.is_empty() {
+    output.add("The value also changes in:\n{current_values(environments, best.changed, key)}")
+  }
+
+  if not best.taken_over.is_empty() {
+    output.add("The value stays the same, but will come from {best.file}, in:\n")
+    output.add(current_values(environments, best.taken_over, key))
+  }
+
+  output
+}
+
+// Environments with the same source share a line, so that a large value is written only once.
+fn current_values(environments: [Environment], positions: [Size], key: [Text]) -> Text {
+  var output = ""
+  for _, group in positions.group_by(at => source_file(environments[at], key)) {
+    now = if environments[group[0]].history(key) is some(history) {
+      "{history.winner.value.written()} from {history.winner.file}"
+    } else {
+      "unset"
+    }
+
+    output.add("  {names(environments, group)} (now {now})\n")
+  }
+
+  output
+}
+
+fn source_file(environment: Environment, key: [Text]) -> Text? {
+  (try environment.source(key)).file
+}
+
+fn alternatives(
+  environments: [Environment],
+  target: Environment,
+  advice: Advice,
+  key: [Text],
+) -> Text {
+  var output = ""
+  for layer in reverse target.layers {
+    if layer.file == advice.edits[advice.best].file { continue }
+
+    verdict = if advice.edits.first_where(each => each.file == layer.file) is some(other) {
+      "would work too, and {summary(environments, other)}"
+    } else {
+      "would be overridden by {source_file(target, key) else panic("only a source hides a layer")}"
+    }
+
+    output.add("  {layer.file} {verdict}\n")
+  }
+
+  output
+}
+
+fn summary(environments: [Environment], other: Edit) -> Text {
+  var effects = List<Text>()
+  if not other.changed.is_empty() {
+    effects.push("change the value in {names(environments, other.changed)}")
+  }
+
+  if not other.taken_over.is_empty() {
+    effects.push("become the source in {names(environments, other.taken_over)}")
+  }
+
+  if effects.is_empty() { "affect no other environment" } else { effects.join(", and ") }
+}
+
+fn names(environments: [Environment], positions: [Size]) -> Text {
+  positions.map(at => toml.written_name(environments[at].name)).join(", ")
 }
