@@ -47,6 +47,22 @@ pub fn parse(source: Str) -> Document {
   Document { root: build_root(nodes), byte_count: source.size, value_count: nodes.size }
 }
 
+// Says whether the document is sure to stay within the limits on size if this setting is added.
+pub fn Document.has_room_for(self, key: [Text], value: Value) -> Bool {
+  punctuation = 16  // For the equals sign, spaces, line ends, and a table's brackets or a comma.
+  bytes = toml.written_key(key).size + value.written().size + punctuation
+  new_tables = key.size - 1
+  bytes <= max_bytes - @byte_count and new_tables + count_values(value) <= max_values - @value_count
+}
+
+fn count_values(value: Value) -> Int {
+  match value {
+    :scalar(_) => 1
+    :array(items) => 1 + items.sum(item => count_values(item))
+    :table(entries) => 1 + entries.map((_, entry) => count_values(entry)).sum()
+  }
+}
+
 fn build_root(nodes: [Node]) -> Value {
   if nodes.size > max_values { fail ParseError.too_many_values }
 

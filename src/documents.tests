@@ -49,6 +49,13 @@ test "the size is limited" {
   expect parse("[{"a".repeat(999)}]\nbc = 1") fails :key_too_long
 }
 
+test "a new setting needs room for its tables, and for all that's in its value" {
+  value = parse("x = [\{ y = 1 }]").root.at(["x"]) else panic("x was set")
+  document = Document { ..parse(""), value_count: 99_996 }
+  expect document.has_room_for(["a", "b"], value)
+  expect not document.has_room_for(["a", "b", "c"], value)
+}
+
 test "an answer that isn't exactly one table is refused" {
   empty: Node = :table([])
   Parser.parse.answer_next(

@@ -57,6 +57,14 @@ fn suggest(config: Folder, name: Str, typed_key: Str, typed_value: Str) -> Text 
   found = advice.advise(environments, target, proposal)
     else return report.no_edit_needed(environments[target], proposal)
 
+  // A file that grew past the limits would be refused, and not give the value.
+  layer = environments[target].layer(found.edits[found.best].file)
+  if not layer.document.has_room_for(proposal.key, proposal.value) {
+    fail Broken {
+      problems: ["{layer.file}: is the file to edit, but that may take it over the limits on size"],
+    }
+  }
+
   report.suggestion(environments, target, proposal, found)
 }
 

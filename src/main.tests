@@ -226,6 +226,14 @@ test "suggest refuses a wrong type, or to guess about a broken environment" with
   })
 }
 
+test "suggest refuses an edit that would make the file too large to read" with scenarios {
+  with_tool(() => {
+    write_file("c/dev.toml", "#".repeat(1_048_570))
+    expect run_command("c suggest dev http.timeout 1")
+      == refused(1, ["dev.toml: is the file to edit, but that may take it over the limits on size"])
+  })
+}
+
 test "a reader that goes away ends the tool with 141" with scenarios {
   with_tool(() => {
     process = start_command("c check")
