@@ -1,0 +1,37 @@
+#!/usr/bin/env python3
+"""Runs the built program on the largest files that it accepts, and on ones made to exhaust tomllib."""
+import os
+import subprocess
+from pathlib import Path
+
+
+def run(*arguments):
+    return subprocess.run([os.environ["PROGRAM"], ".", *arguments], capture_output=True, text=True)
+
+
+def expect_refusal(source, message):
+    Path("high.toml").write_text(source)
+    result = run("explain", "small")
+    assert (result.returncode, result.stdout) == (1, ""), result
+    assert result.stderr == f"whoset: high.toml: {message}\n", result.stderr
+
+
+Path("schema.toml").write_text('"*" = "integer"')
+Path("order.toml").write_text('large = ["low.toml", "high.toml"]\nsmall = ["high.toml"]')
+
+# With its top table, this has exactly 100,000 values, and 1,048,576 bytes.
+Path("low.toml").write_text("".join(f"k{n}=1\n" for n in range(99_999)).ljust(1 << 20, "#"))
+Path("high.toml").write_text("".join(f"k{n}=2\n" for n in range(99_990)))
+
+assert run("check").returncode == 0
+explanation = run("explain", "large").stdout
+assert explanation.count("overrides  1 from low.toml") == 99_990
+assert explanation.count("set by     low.toml") == 9
+suggestion = run("suggest", "large", "k7", "3").stdout
+assert "edit high.toml" in suggestion and "small (now 2 from high.toml)" in suggestion, suggestion
+
+expect_refusal("#" * ((1 << 20) + 1), "has more than 1,048,576 bytes")
+expect_refusal(f"k = [{'1,' * 500_000}]", "has more than 100,000 values")
+expect_refusal(f"[{'k.' * 5_000}k]", "is nested more than 32 levels deep")
+expect_refusal(f"k = {'[' * 1_000_000}", "can't be parsed as TOML: it's nested too deeply")
+expect_refusal(f"{'k.' * 20_000}k = 1", "can't be parsed as TOML: it needs too much memory")
