@@ -16,6 +16,20 @@ pub data Origin { file: Text, value: Value }
 // `overridden` goes from lowest to highest.
 pub data History { winner: Origin, overridden: List<Origin> }
 
+// Says that the layer at `at` sets `key`, and that no higher one does.
+pub spec fn wins(layers: [Frozen<Layer>], at: Int, key: [Text]) -> Bool {
+  0 <= at < layers.size
+    and layers[at].setting(key) is not none
+    and every higher in at + 1..layers.size { layers[higher].setting(key) is none }
+}
+
+// Every value that the layers give to `key`, each with its file, from lowest to highest.
+spec fn origins_in(layers: [Frozen<Layer>], key: [Text]) -> [Origin] {
+  top = layers.last() else return []
+  below = origins_in(layers[..layers.size - 1], key)
+  if top.setting(key) is some(value) { below + [Origin { file: top.file, value }] } else { below }
+}
+
 pub fn Layer.setting(self, key: [Text]) -> read Value? {
   from self
 
@@ -32,6 +46,12 @@ pub fn Environment.layer(self, file: Str) -> read Layer {
 // Returns the layer whose value wins. Unlike `history`, this copies nothing.
 pub fn Environment.source(self, key: [Text]) -> read Layer? {
   from self
+  claim (result is none) == every layer in @layers { layer.setting(key) is none }
+  claim if result is some(source) {
+    any at in 0..@layers.size {
+      wins(@layers, at, key) and identical(source, @layers[at].value)
+    }
+  }
 
   for layer in reverse @layers {
     if layer.setting(key) is not none { return layer.value }
@@ -42,8 +62,27 @@ pub fn Environment.source(self, key: [Text]) -> read Layer? {
 
 // Returns none if no layer sets `key`.
 pub fn Environment.history(self, key: [Text]) -> History? {
+  claim (result is none) == every layer in @layers { layer.setting(key) is none }
+
+  // The file that's named is the highest one that sets the key, and the value is that file's.
+  claim if result is some(history) {
+    every at in 0..@layers.size {
+      if wins(@layers, at, key) {
+        history.winner.file == @layers[at].file
+          and identical(@layers[at].setting(key), history.winner.value)
+      }
+    }
+  }
+
+  // No value is left out, made up or out of order.
+  claim if result is some(history) {
+    identical(history.overridden + [history.winner], origins_in(@layers, key))
+  }
+
   var origins = List<Origin>()
-  for layer in @layers {
+  for at, layer in @layers {
+    invariant identical(origins, origins_in(@layers[..at], key))
+
     if layer.setting(key) is some(value) { origins.push(Origin { file: layer.file, value }) }
   }
 
