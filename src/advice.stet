@@ -1,6 +1,6 @@
 // Chooses the file in which to set a value, so that it reaches one environment and changes the
 // fewest others.
-import ./layers { Environment }
+import ./layers { Environment, Layer, Origin, outcome }
 import ./toml { Key, Value }
 
 pub data Proposal { key: Key, value: Value }
@@ -17,14 +17,147 @@ pub data Advice { edits: List<Edit>, best: Size }
 
 type Effect = unaffected | changed | taken_over
 
+// What the layers would end up with, if `file` had the proposed value.
+spec fn outcome_after(layers: [Frozen<Layer>], file: Str, proposal: Proposal) -> Origin? {
+  top = layers.last() else return none
+  if top.file == file { return Origin { file: top.file, value: proposal.value } }
+  if top.setting(proposal.key) is some(value) { return Origin { file: top.file, value } }
+  outcome_after(layers[..layers.size - 1], file, proposal)
+}
+
+// Checks `outcome_after` against a real edit: any layers in which `file` has the value, and the
+// other files are as they were.
+pub proof fn prediction_comes_true(
+  before: [Frozen<Layer>],
+  after: [Frozen<Layer>],
+  file: Str,
+  proposal: Proposal,
+) {
+  require after.size == before.size
+  require every at, layer in before {
+    if layer.file == file {
+      after[at].file == file and identical(after[at].setting(proposal.key), proposal.value)
+    } else {
+      identical(after[at], layer)
+    }
+  }
+
+  claim identical(outcome(after, proposal.key), outcome_after(before, file, proposal))
+
+  if before.size > 0 {
+    prediction_comes_true(before[..before.size - 1], after[..after.size - 1], file, proposal)
+  }
+}
+
+spec fn works(environment: Environment, file: Str, proposal: Proposal) -> Bool {
+  outcome_after(environment.layers, file, proposal) is some(after)
+    and after.file == file
+    and identical(after.value, proposal.value)
+}
+
+spec fn true_effect(environment: Environment, file: Str, proposal: Proposal) -> Effect {
+  if not works(environment, file, proposal) { return :unaffected }
+  before = outcome(environment.layers, proposal.key) else return :changed
+  if not before.value.equals(proposal.value) { return :changed }
+  if before.file == file { :unaffected } else { :taken_over }
+}
+
+// Says that the environment has the same value, from the same file, before and after the edit.
+spec fn is_untouched(environment: Environment, file: Str, proposal: Proposal) -> Bool {
+  before = outcome(environment.layers, proposal.key)
+  after = outcome_after(environment.layers, file, proposal)
+  identical(before, after)
+    or (before is some(was)
+      and after is some(now)
+      and was.file == now.file
+      and was.value.equals(now.value))
+}
+
+// The positions of the other environments on which the edit has this effect.
+spec fn others_with(
+  wanted: Effect,
+  environments: [Environment],
+  target: Int,
+  file: Str,
+  proposal: Proposal,
+) -> [Int] {
+  last = environments.last() else return []
+  at = environments.size - 1
+  earlier = others_with(wanted, environments[..at], target, file, proposal)
+  if at != target and true_effect(last, file, proposal) == wanted {
+    earlier + [at]
+  } else {
+    earlier
+  }
+}
+
+spec fn is_accurate(
+  candidate: Edit,
+  environments: [Environment],
+  target: Int,
+  proposal: Proposal,
+) -> Bool {
+  candidate.changed == others_with(:changed, environments, target, candidate.file, proposal)
+    and candidate.taken_over
+      == others_with(:taken_over, environments, target, candidate.file, proposal)
+}
+
+spec fn mentions_all(
+  candidate: Edit,
+  environments: [Environment],
+  target: Int,
+  proposal: Proposal,
+) -> Bool {
+  every at, other in environments {
+    at == target
+      or candidate.changed.has(at)
+      or candidate.taken_over.has(at)
+      or is_untouched(other, candidate.file, proposal)
+  }
+}
+
 // Returns none if the target has the value already.
 pub fn advise(environments: [Environment], target: Size, proposal: Proposal) -> Advice? {
+  require target < environments.size
+  require not environments[target].layers.is_empty()  // The order file refuses an empty list.
+
+  claim (result is none)
+    == (outcome(environments[target].layers, proposal.key) is some(now)
+      and now.value.equals(proposal.value))
+
+  // Each edit gives the value, and lists exactly the other environments that it affects.
+  claim if result is some(advice) {
+    advice.best < advice.edits.size and every candidate in advice.edits {
+      works(environments[target], candidate.file, proposal)
+        and is_accurate(candidate, environments, target, proposal)
+    }
+  }
+
+  // Nobody is surprised: an environment that the best edit doesn't mention is left as it was.
+  claim if result is some(advice) {
+    mentions_all(advice.edits[advice.best], environments, target, proposal)
+  }
+
+  // No layer that works would change fewer of them than the best does.
+  claim if result is some(advice) {
+    every layer in environments[target].layers {
+      if works(environments[target], layer.file, proposal) {
+        advice.edits[advice.best].changed.size
+          <= others_with(:changed, environments, target, layer.file, proposal).size
+      }
+    }
+  }
+
   environment = environments[target]
   if has_value(environment, proposal) { return none }
 
   var edits = List<Edit>()
-  for layer in environment.layers {
-    if reaches(environment, layer.file, proposal.key) {
+  for at, layer in environment.layers {
+    invariant every lower in environment.layers[..at] {
+      if works(environment, lower.file, proposal) { edits.any(each => each.file == lower.file) }
+    }
+
+    if reaches(environment, layer.file, proposal) {
       edits.push(predict(environments, target, layer.file, proposal))
     }
   }
@@ -32,6 +165,8 @@ pub fn advise(environments: [Environment], target: Size, proposal: Proposal) -> 
   // A tie goes to the highest layer, which is the most specific to the target.
   var best: Size = 0
   for at, candidate in edits {
+    invariant every each in edits[..at] { edits[best].changed.size <= each.changed.size }
+
     if candidate.changed.size <= edits[best].changed.size { best = at }
   }
 
@@ -39,22 +174,42 @@ pub fn advise(environments: [Environment], target: Size, proposal: Proposal) -> 
 }
 
 fn has_value(environment: Environment, proposal: Proposal) -> Bool {
+  claim result
+    == (outcome(environment.layers, proposal.key) is some(now) and now.value.equals(proposal.value))
+
   source = environment.source(proposal.key) else return false
-  source.setting(proposal.key) == proposal.value
+  source.setting(proposal.key) is some(value) and value.equals(proposal.value)
 }
 
-// Says whether a value in `file` would win: it's one of the layers, and no higher one sets `key`.
-fn reaches(environment: Environment, file: Str, key: [Text]) -> Bool {
-  for layer in reverse environment.layers {
+// Says whether a value in `file` would win: it's one of the layers, and no higher one sets the key.
+fn reaches(environment: Environment, file: Str, proposal: Proposal) -> Bool {
+  claim result == works(environment, file, proposal)
+  claim result
+    or identical(
+      outcome_after(environment.layers, file, proposal),
+      outcome(environment.layers, proposal.key),
+    )
+
+  spec all = environment.layers
+  for at, layer in reverse environment.layers {
+    invariant identical(
+      outcome_after(all, file, proposal),
+      outcome_after(all[..at], file, proposal),
+    )
+    invariant identical(outcome(all, proposal.key), outcome(all[..at], proposal.key))
+
     if layer.file == file { return true }
-    if layer.setting(key) is not none { return false }
+    if layer.setting(proposal.key) is not none { return false }
   }
 
   false
 }
 
 fn effect(environment: Environment, file: Str, proposal: Proposal) -> Effect {
-  if not reaches(environment, file, proposal.key) { return :unaffected }
+  claim result == true_effect(environment, file, proposal)
+  claim if result == :unaffected { is_untouched(environment, file, proposal) }
+
+  if not reaches(environment, file, proposal) { return :unaffected }
   if not has_value(environment, proposal) { return :changed }
   if environment.source(proposal.key) is some(source) and source.file == file {
     :unaffected
@@ -64,8 +219,14 @@ fn effect(environment: Environment, file: Str, proposal: Proposal) -> Effect {
 }
 
 fn predict(environments: [Environment], target: Size, file: Str, proposal: Proposal) -> Edit {
+  claim result.file == file and is_accurate(result, environments, target, proposal)
+  claim mentions_all(result, environments, target, proposal)
+
   var changed = List<Size>(), taken_over = List<Size>()
   for at, environment in environments {
+    invariant changed == others_with(:changed, environments[..at], target, file, proposal)
+    invariant taken_over == others_with(:taken_over, environments[..at], target, file, proposal)
+
     if at == target { continue }
     match effect(environment, file, proposal) {
       :unaffected => {}

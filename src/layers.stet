@@ -23,6 +23,13 @@ pub spec fn wins(layers: [Frozen<Layer>], at: Int, key: [Text]) -> Bool {
     and every higher in at + 1..layers.size { layers[higher].setting(key) is none }
 }
 
+// The value that the layers end up with, and its file.
+pub spec fn outcome(layers: [Frozen<Layer>], key: [Text]) -> Origin? {
+  top = layers.last() else return none
+  if top.setting(key) is some(value) { return Origin { file: top.file, value } }
+  outcome(layers[..layers.size - 1], key)
+}
+
 // Every value that the layers give to `key`, each with its file, from lowest to highest.
 spec fn origins_in(layers: [Frozen<Layer>], key: [Text]) -> [Origin] {
   top = layers.last() else return []
@@ -46,14 +53,14 @@ pub fn Environment.layer(self, file: Str) -> read Layer {
 // Returns the layer whose value wins. Unlike `history`, this copies nothing.
 pub fn Environment.source(self, key: [Text]) -> read Layer? {
   from self
-  claim (result is none) == every layer in @layers { layer.setting(key) is none }
-  claim if result is some(source) {
-    any at in 0..@layers.size {
-      wins(@layers, at, key) and identical(source, @layers[at].value)
-    }
+  claim (result is none) == (outcome(@layers, key) is none)
+  claim if result is some(source) and outcome(@layers, key) is some(winner) {
+    source.file == winner.file and identical(source.setting(key), winner.value)
   }
 
-  for layer in reverse @layers {
+  for at, layer in reverse @layers {
+    invariant identical(outcome(@layers, key), outcome(@layers[..at], key))
+
     if layer.setting(key) is not none { return layer.value }
   }
 
@@ -74,6 +81,8 @@ pub fn Environment.history(self, key: [Text]) -> History? {
     }
   }
 
+  claim if result is some(history) { identical(history.winner, outcome(@layers, key)) }
+
   // No value is left out, made up or out of order.
   claim if result is some(history) {
     identical(history.overridden + [history.winner], origins_in(@layers, key))
@@ -82,6 +91,7 @@ pub fn Environment.history(self, key: [Text]) -> History? {
   var origins = List<Origin>()
   for at, layer in @layers {
     invariant identical(origins, origins_in(@layers[..at], key))
+    invariant identical(origins.last(), outcome(@layers[..at], key))
 
     if layer.setting(key) is some(value) { origins.push(Origin { file: layer.file, value }) }
   }

@@ -28,6 +28,9 @@ pub fn Value.at(self, key: [Text]) -> read Value? {
   (try entries.get(name)).at(key[1..])
 }
 
+// Claims and code both call this, since the prover doesn't relate their `==` on a tree of Maps.
+pub fn Value.equals(self, other: Value) -> Bool { self == other }
+
 pub fn Value.description(self) -> Str {
   match self {
     :scalar(scalar) => scalar.kind.description
