@@ -27,8 +27,21 @@ pub fn Folder.open(take path: Path, order_file: Source, schema_file: Source) -> 
   Folder { path, names, shape, order: files }
 }
 
+spec fn has_all_layers(environment: Environment, files: [Text], shape: Shape) -> Bool {
+  environment.layers.size == files.size and every at, layer in environment.layers {
+    layer.file == files[at] and schema.fits(layer.document.root, shape)
+  }
+}
+
 // Loads the environments in `wanted`, or fails with the problems of all of their files.
 pub fn Folder.load(self, wanted: Order) -> List<Environment> {
+  // No layer is dropped or moved, and each one fits the schema.
+  claim if succeeds {
+    result.size == wanted.size and every at, entry in wanted.entry_list() {
+      result[at].name == entry.key and has_all_layers(result[at], entry.value, @shape)
+    }
+  }
+
   var files = Set<Text>()
   for _, list in wanted { files.extend(list) }
 
@@ -48,6 +61,10 @@ pub fn Folder.load(self, wanted: Order) -> List<Environment> {
 }
 
 fn Folder.read_layer(self, file: Str, edit names: Names) -> Layer {
+  claim if succeeds {
+    result.file == file and schema.fits(result.document.root, @shape)
+  }
+
   path = @path.inside(file) else fail broken(file, "isn't a path inside the folder")
   document = read_document(Source { name: file, path }, edit names)
   mismatches = schema.mismatches(document.root, @shape)

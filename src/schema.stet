@@ -62,9 +62,21 @@ fn Shape.description(self) -> Str {
   }
 }
 
+pub spec fn fits(value: Value, shape: Shape) -> Bool {
+  match value {
+    :scalar(scalar) => shape is :scalar(kind) and scalar.kind == kind
+    :array(items) => shape is :array(item_shape) and every item in items { fits(item, item_shape) }
+    :table(entries) => shape is :table(fields) and every name, entry in entries {
+      (fields.get(name) else fields.get(any_name)) is some(field) and fits(entry, field)
+    }
+  }
+}
+
 // Describes each part of `value` that has the wrong type, or a name that the schema doesn't allow.
 // An unknown name is a mistake because a misspelled setting would let a lower layer win.
 pub fn mismatches(value: Value, shape: Shape, place: Str = "") -> List<Text> {
+  claim result.is_empty() == fits(value, shape)
+
   if value is :scalar(scalar) and shape is :scalar(kind) and scalar.kind == kind { return [] }
 
   var found = List<Text>()
