@@ -34,7 +34,33 @@ pub fn ParseError.message(self) -> Text {
   }
 }
 
+// Says that nothing in the value is inside more than `levels` tables and arrays.
+spec fn is_within(value: Value, levels: Int) -> Bool {
+  levels >= 0 and match value {
+    :scalar(_) => true
+    :array(items) => every item in items { is_within(item, levels - 1) }
+    :table(entries) => every _, entry in entries { is_within(entry, levels - 1) }
+  }
+}
+
+// Counts the values down to `levels`, which is all of them if `is_within` holds.
+spec fn total_values(value: Value, levels: Int) -> Int {
+  decreases max(levels, 0)
+
+  if levels <= 0 { return 1 }
+  match value {
+    :scalar(_) => 1
+    :array(items) => 1 + items.sum(item => total_values(item, levels - 1))
+    :table(entries) => 1 + entries.values().sum(entry => total_values(entry, levels - 1))
+  }
+}
+
 pub fn parse(source: Str) -> Document {
+  claim if succeeds { is_within(result.root, max_depth) }
+  claim if succeeds {
+    total_values(result.root, max_depth) == result.value_count <= max_values
+  }
+
   if source.size > max_bytes { fail ParseError.too_many_bytes }
 
   nodes = match Parser.parse(source) {
@@ -76,6 +102,9 @@ fn build_root(nodes: [Node]) -> Value {
 // Builds the value that starts at `nodes[next]`, and moves `next` past it. That value is inside
 // `depth` tables and arrays, and the names in its key have `key_bytes` bytes in all.
 fn build(nodes: [Node], edit next: Size, depth: Size, key_bytes: Int) -> Value {
+  claim if succeeds { is_within(result, max_depth - depth) }
+  claim if succeeds { total_values(result, max_depth - depth) == next - old next }
+
   if depth > max_depth { fail ParseError.too_deep }
   if key_bytes > max_key_bytes { fail ParseError.key_too_long }
 
