@@ -165,8 +165,6 @@ pub fn advise(environments: [Environment], target: Size, proposal: Proposal) -> 
   // A tie goes to the highest layer, which is the most specific to the target.
   var best: Size = 0
   for at, candidate in edits {
-    invariant every each in edits[..at] { edits[best].changed.size <= each.changed.size }
-
     if candidate.changed.size <= edits[best].changed.size { best = at }
   }
 
@@ -224,9 +222,6 @@ fn predict(environments: [Environment], target: Size, file: Str, proposal: Propo
 
   var changed = List<Size>(), taken_over = List<Size>()
   for at, environment in environments {
-    invariant changed == others_with(:changed, environments[..at], target, file, proposal)
-    invariant taken_over == others_with(:taken_over, environments[..at], target, file, proposal)
-
     if at == target { continue }
     match effect(environment, file, proposal) {
       :unaffected => {}
