@@ -13,3 +13,19 @@
 5. A broken or missing file, a wrong type or a misspelled key is an error. It never quietly lets a
    lower layer win.
 6. Whatever Python returns, a document that's too large or too deep is refused.
+
+## Other rules
+- `explain` reads only its own environment's files. `suggest` reads every environment's, and gives no
+  advice while any has a problem. A file that the order doesn't list is never read.
+- If several layers would change equally few other environments, `suggest` picks the highest.
+- `suggest` never proposes a new file or a change to the order, and sets one setting, not a table.
+- `suggest` refuses, with exit code 1, if the edit might take the file over the limits on size.
+- No setting is required. Asking about one that no layer sets isn't an error.
+- Types aren't converted, so `1` isn't a float. "datetime" may have an offset or not.
+- Values are shown in one spelling, so `0x10` is shown as `16`, and equals it. The same moment in two
+  time zones is two values. Python refuses an integer of more than 4,300 digits.
+- An empty table sets nothing, and removes nothing. An array's items have no keys of their own.
+- A proposed string that starts with a quote is read as TOML. Any other is taken as it's typed.
+- An environment lists at least one file, and none twice.
+- A layer is a regular file in the folder or below it. A link to it can't lead out of the folder.
+- Two names for one file, by a symbolic or hard link, are refused, since an edit would reach both.

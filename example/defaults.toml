@@ -1,0 +1,5 @@
+hosts = ["localhost"]
+
+[http]
+timeout = 30
+retry.limit = 3

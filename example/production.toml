@@ -1,0 +1,4 @@
+hosts = ["a.example", "b.example"]
+
+[http]
+timeout = 5

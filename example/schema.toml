@@ -1,0 +1,8 @@
+hosts = ["string"]
+
+[http]
+timeout = "integer"
+retry.limit = "integer"
+
+[labels]
+"*" = "string"
