@@ -209,6 +209,105 @@ test "a new setting goes in the deepest table that the file has" with scenarios 
   })
 }
 
+const retry_schema = """
+  motd = "string"
+  [http]
+  timeout = "integer"
+  retry.limit = "integer"
+  retry.timeout = "integer"
+  retry.backoff.base = "float"
+  """
+
+// Asks for `setting` in an environment whose only layer is `source`, and checks the whole answer.
+fn expect_instruction(source: Str, setting: (Str, Str), instruction: Str) {
+  (key, value) = setting
+  write_file("c/order.toml", "prod = ['app.toml']")
+  write_file("c/schema.toml", retry_schema)
+  write_file("c/app.toml", source)
+  expect run_command("c suggest prod {key} {value}") == answered("""
+    To get {key} = {value} in prod, edit app.toml:
+      {instruction}
+
+    No other environment is affected.
+    """)
+}
+
+test "a table that's only made by a dotted key isn't named" with scenarios {
+  with_tool(() => {
+    expect_instruction(
+      each("[http]\nretry.limit = 3\n", "http = \{ timeout = 30, retry.limit = 3 }\n"),
+      ("http.retry.timeout", "2"),
+      "in the table http, add retry.timeout = 2",
+    )
+  })
+}
+
+test "a table that's only implied by a longer header isn't named" with scenarios {
+  with_tool(() => {
+    expect_instruction(
+      "[http.retry]\nlimit = 3\n",
+      ("http.timeout", "5"),
+      "at the top of the file, add http.timeout = 5",
+    )
+    expect_instruction(
+      "[http.retry.backoff]\nbase = 1.5\n\n[http]\ntimeout = 30\n",
+      ("http.retry.limit", "3"),
+      "in the table http, add retry.limit = 3",
+    )
+  })
+}
+
+test "a table is named for its own braces, or its header in any spelling" with scenarios {
+  with_tool(() => {
+    expect_instruction(
+      "http.retry = \{ limit = 3 }\n",
+      ("http.retry.backoff.base", "1.5"),
+      "in the table http.retry, add backoff.base = 1.5",
+    )
+    expect_instruction(
+      "[ \"http\" . retry ]  # retries\nbackoff.base = 1.5\n",
+      ("http.retry.limit", "3"),
+      "in the table http.retry, add limit = 3",
+    )
+  })
+}
+
+test "text in a comment or a string isn't a header" with scenarios {
+  with_tool(() => {
+    expect_instruction(
+      "# [http]\nmotd = \"\"\"\n[http]\n[http.retry]\n\"\"\"\nhttp.retry.limit = 3\n",
+      ("http.retry.timeout", "2"),
+      "at the top of the file, add http.retry.timeout = 2",
+    )
+  })
+}
+
+test "a lower layer's header isn't named for the file to edit" with scenarios {
+  with_tool(() => {
+    write_file(
+      "c/order.toml",
+      """
+        prod = ["base.toml", "app.toml"]
+        canary = ["base.toml", "app.toml"]
+        dev = ["base.toml"]
+        """,
+    )
+    write_file("c/schema.toml", retry_schema)
+    write_file("c/base.toml", "[http]\ntimeout = 30\n")
+    write_file("c/app.toml", "http.retry.limit = 3\n")
+    expect run_command("c suggest prod http.timeout 5") == answered("""
+      To get http.timeout = 5 in prod, edit app.toml:
+        at the top of the file, add http.timeout = 5
+
+      The value also changes in:
+        canary (now 30 from base.toml)
+
+      The other layers:
+        base.toml would work too, and change the value in canary, dev
+      """)
+  })
+}
+
 test "suggest shows the rule for arrays" with scenarios {
   with_tool(() => {
     expect run_command("c suggest dev hosts []").stdout
