@@ -13,6 +13,8 @@ import subprocess
 import tomllib
 from pathlib import Path
 
+from layouts import Layout, parse_addition
+
 ROUNDS = 40
 FILES = ["a.toml", "b.toml", "c.toml", "d.toml"]
 ENVIRONMENTS = ["one", "two", "three", "four"]
@@ -35,24 +37,10 @@ def leaves(tree, prefix=""):
             yield prefix + name, value
 
 
-def as_inline(value):
-    if not isinstance(value, dict):
-        return json.dumps(value)
-    return "{" + ", ".join(f"{name} = {as_inline(item)}" for name, item in value.items()) + "}"
-
-
-def as_sections(tree, prefix=""):
-    text = "".join(f"{name} = {json.dumps(v)}\n" for name, v in tree.items() if not isinstance(v, dict))
-    for name, value in tree.items():
-        if isinstance(value, dict):
-            text += f"[{prefix}{name}]\n" + as_sections(value, f"{prefix}{name}.")
-    return text
-
-
 def save(rng, name, tree):
-    dotted = "".join(f"{key} = {json.dumps(value)}\n" for key, value in leaves(tree))
-    inline = "".join(f"{key} = {as_inline(value)}\n" for key, value in tree.items())
-    Path(name).write_text(rng.choice([dotted, inline, as_sections(tree)]))
+    layout = Layout(rng, tree)
+    Path(name).write_text(layout.text)
+    return layout
 
 
 def merge_into(merged, tree, file):
@@ -94,18 +82,14 @@ def explained(environment):
     return found
 
 
-def follow(instruction, tree):
+def follow(rng, instruction, tree, layout):
+    """Returns the file's text after the edit."""
     if match := re.fullmatch(r"change (\S+) from (.*) to (.*)", instruction):
         assert dict(leaves(tree))[match[1]] == parse_value(match[2])
         put(tree, match[1], parse_value(match[3]))
-        return
+        return Layout(rng, tree).text
 
-    table, line = re.fullmatch(r"(?:at the top of the file|in the table (\S+)), add (.*)", instruction).groups()
-    for name in table.split(".") if table else []:
-        tree = tree[name]
-    added = tomllib.loads(line)
-    assert not added.keys() & tree.keys(), "the line would define something twice"
-    tree.update(added)
+    return layout.with_line(*parse_addition(instruction))
 
 
 def listed_under(heading, answer):
@@ -114,7 +98,7 @@ def listed_under(heading, answer):
     return {name for line in lines for name in line.strip().split(" (now ")[0].split(", ")}
 
 
-def check_suggestion(rng, trees, order):
+def check_suggestion(rng, trees, layouts, order):
     target, key = rng.choice(ENVIRONMENTS), rng.choice(list(CHOICES))
     value = rng.choice(CHOICES[key])
     answer = run("suggest", target, key, json.dumps(value))
@@ -141,23 +125,24 @@ def check_suggestion(rng, trees, order):
     assert ("No other environment is affected" in answer) == (not changed and not taken_over), answer
     assert set(re.findall(r"(\S+) would work too", answer)) == outcomes.keys() - {file}, answer
 
-    follow(instruction, trees[file])
-    save(rng, file, trees[file])
+    Path(file).write_text(follow(rng, instruction, trees[file], layouts[file]))
+    put(trees[file], key, value)
+    assert tomllib.loads(Path(file).read_text()) == trees[file], answer
     assert explained(target)[key][0] == (value, file), answer
 
 
 def check_round(rng):
     order = {name: rng.sample(FILES, rng.randint(1, 4)) for name in ENVIRONMENTS}
     trees = {file: {} for file in FILES}
-    for file, tree in trees.items():
+    for tree in trees.values():
         for key, values in CHOICES.items():
             if rng.random() < 0.4:
                 put(tree, key, rng.choice(values))
-        save(rng, file, tree)
+    layouts = {file: save(rng, file, tree) for file, tree in trees.items()}
     save(rng, "order.toml", order)
     save(rng, "schema.toml", SCHEMA)
 
-    check_suggestion(rng, trees, order)
+    check_suggestion(rng, trees, layouts, order)
     environment = rng.choice(ENVIRONMENTS)
     assert explained(environment) == histories(trees, order[environment])
 

@@ -1,0 +1,82 @@
+#!/usr/bin/env python3
+"""Adds each line that `suggest` gives to a file's text, exactly where it says, and parses the result.
+
+The files are random, with names that need quotes, and with strings and arrays that look like tables.
+"""
+import datetime
+import json
+import os
+import random
+import subprocess
+import sys
+import tomllib
+from pathlib import Path
+
+from layouts import Layout, parse_addition
+
+ROUNDS = int(sys.argv[1]) if len(sys.argv) > 1 else 120
+NAMES = ["a", "a", "b", "1", "a.b", "", "é😀", "]#{=", "\\u0061", "\"'\\", "\b\t\n\f\r"]
+FRAGMENTS = ["\n[a]\n", "\n[a.b]\n", "\nb = {}\n", '"', '"""', "'", "''", "\\", "#", "}", ",", "]"]
+
+# Each type in the schema, and how to draw one of its values.
+SETTINGS = [
+    ("integer", lambda rng: rng.randint(-1, 1)),
+    ("float", lambda rng: rng.choice([1.5, 1e30])),
+    ("datetime", lambda rng: datetime.datetime(2027, 1, rng.randint(1, 2))),
+    ("string", lambda rng: draw_text(rng)),
+    ("string", lambda rng: draw_text(rng)),
+    ([["string"]], lambda rng: [[rng.choice(["a", "b", draw_text(rng)])] for _ in range(rng.randrange(3))]),
+    ([{"a": {"b": "string"}}], lambda rng: [{"a": {"b": draw_text(rng)}} for _ in range(rng.randrange(3))]),
+]
+
+
+def draw_text(rng):
+    return "".join(rng.choices(FRAGMENTS, k=rng.randrange(5)))
+
+
+def draw_table(rng, key, unset):
+    """Returns a schema and a tree that fits it, and lists in `unset` the settings that it lacks."""
+    schema, tree = {}, {}
+    for name in dict.fromkeys(rng.choices(NAMES, k=4)):
+        if rng.random() < 0.6 - 0.15 * len(key):
+            schema[name], table = draw_table(rng, (*key, name), unset)
+            if table or rng.random() < 0.5:
+                tree[name] = table
+        else:
+            schema[name], draw = rng.choice(SETTINGS)
+            if rng.random() < 0.6:
+                tree[name] = draw(rng)
+            else:
+                unset.append(((*key, name), draw(rng)))
+    return schema, tree
+
+
+def check_round(rng):
+    unset = []
+    while not unset:
+        schema, tree = draw_table(rng, (), unset)
+    key, value = rng.choice(unset)
+    layout = Layout(rng, tree)
+    Path("app.toml").write_bytes(layout.text.encode())
+    Path("schema.toml").write_bytes(Layout(rng, schema).text.encode())
+
+    typed_key = ".".join(json.dumps(name, ensure_ascii=False) for name in key)
+    command = [os.environ["PROGRAM"], ".", "suggest", "--", "prod", typed_key, layout.value(value, None)]
+    answer = subprocess.run(command, check=True, stdout=subprocess.PIPE, encoding="utf-8").stdout
+    table, line = parse_addition(answer.split("\n")[1].strip())
+
+    # The file still parses, the setting has the value, and nothing else has changed.
+    parent = tree
+    for name in key[:-1]:
+        parent = parent.setdefault(name, {})
+    parent[key[-1]] = value
+    assert tomllib.loads(layout.with_line(table, line)) == tree, (layout.text, answer)
+
+    on_the_way = [place for place in layout.places if place == key[: len(place)]]
+    assert table == max(on_the_way, key=len), (layout.text, answer)
+
+
+Path("order.toml").write_text('prod = ["app.toml"]')
+for seed in range(ROUNDS):
+    print("seed", seed, flush=True)
+    check_round(random.Random(seed))
