@@ -11,7 +11,7 @@ pub const max_depth = 32
 // it.
 pub const max_key_bytes = 1_000
 
-pub data Document { root: Value, byte_count: Size, value_count: Size }
+pub data Document { source: Text, root: Value, value_count: Size }
 
 pub type ParseError =
   | not_toml(Text)
@@ -70,7 +70,7 @@ pub fn parse(source: Str) -> Document {
     :canceled | :malformed => fail ParseError.parser_broke
   }
 
-  Document { root: build_root(nodes), byte_count: source.size, value_count: nodes.size }
+  Document { source, root: build_root(nodes), value_count: nodes.size }
 }
 
 // Says whether the document is sure to stay within the limits on size if this setting is added.
@@ -78,7 +78,8 @@ pub fn Document.has_room_for(self, key: [Text], value: Value) -> Bool {
   punctuation = 16  // For the equals sign, spaces, line ends, and a table's brackets or a comma.
   bytes = toml.written_key(key).size + value.written().size + punctuation
   new_tables = key.size - 1
-  bytes <= max_bytes - @byte_count and new_tables + count_values(value) <= max_values - @value_count
+  bytes <= max_bytes - @source.size
+    and new_tables + count_values(value) <= max_values - @value_count
 }
 
 fn count_values(value: Value) -> Int {

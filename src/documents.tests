@@ -41,7 +41,7 @@ test "the depth is limited" {
 }
 
 test "the size is limited" {
-  expect parse("#".repeat(1_048_576)).byte_count == 1_048_576
+  expect parse("#".repeat(1_048_576)).source.size == 1_048_576
   expect parse("#".repeat(1_048_577)) fails :too_many_bytes
   expect parse("a = [{"0,".repeat(99_998)}]").value_count == 100_000
   expect parse("a = [{"0,".repeat(99_999)}]") fails :too_many_values

@@ -194,7 +194,7 @@ test "suggest mentions every environment that's affected" with scenarios {
   })
 }
 
-test "a new setting goes in the deepest table that the file has" with scenarios {
+test "a new setting goes in the deepest table that has a header or braces" with scenarios {
   with_tool(() => {
     expect run_command("c suggest production http.retry.limit -1") == answered("""
       To get http.retry.limit = -1 in production, edit production.toml:

@@ -1,6 +1,7 @@
 // Words the answers.
 import ./advice { Advice, Edit, Proposal }
 import ./layers { Environment, History, Layer }
+import ./layout
 import ./order { Order }
 import ./toml { Value }
 
@@ -88,20 +89,20 @@ fn goal(environment: Environment, proposal: Proposal) -> Text {
 
 fn assignment(key: [Text], value: Value) -> Text { "{toml.written_key(key)} = {value.written()}" }
 
-// TOML doesn't let a table be defined twice, so a new line goes in the deepest one that's there.
 fn instruction(layer: Layer, proposal: Proposal) -> Text {
   key = proposal.key
   if layer.setting(key) is some(current) {
     return "change {toml.written_key(key)} from {current.written()} to {proposal.value.written()}"
   }
 
-  for depth in reverse 1..key.size {
-    if layer.document.root.at(key[..depth]) is not none {
-      return "in the table {toml.written_key(key[..depth])}, add {assignment(key[depth..], proposal.value)}"
-    }
+  depth = layout.depth_to_add_at(layer.document, key)
+  place = if depth == 0 {
+    "at the top of the file"
+  } else {
+    "in the table {toml.written_key(key[..depth])}"
   }
 
-  "at the top of the file, add {assignment(key, proposal.value)}"
+  "{place}, add {assignment(key[depth..], proposal.value)}"
 }
 
 fn side_effects(environments: [Environment], best: Edit, key: [Text]) -> Text {

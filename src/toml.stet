@@ -55,10 +55,11 @@ pub fn Value.written(self) -> Text {
 pub fn written_key(key: [Text]) -> Text { key.map(name => written_name(name)).join(".") }
 
 pub fn written_name(name: Str) -> Text {
-  is_bare = not name.is_empty()
-    and name.bytes.all(byte => byte.is_letter() or byte.is_digit() or byte is '_' | '-')
-  if is_bare { name } else { quoted(name) }
+  if not name.is_empty() and name.bytes.all(is_bare) { name } else { quoted(name) }
 }
+
+// Says whether a name can have this byte without being in quotes.
+pub fn is_bare(byte: u8) -> Bool { byte.is_letter() or byte.is_digit() or byte is '_' | '-' }
 
 pub fn quoted(text: Str) -> Text {
   var output = "\""

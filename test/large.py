@@ -30,6 +30,13 @@ assert explanation.count("set by     low.toml") == 9
 suggestion = run("suggest", "large", "k7", "3").stdout
 assert "edit high.toml" in suggestion and "small (now 2 from high.toml)" in suggestion, suggestion
 
+# The header that a new line goes under is found after nearly 100,000 tables with a long key.
+Path("tables.toml").write_text('"*"."*"."*" = "integer"')
+Path("low.toml").write_text("")
+Path("high.toml").write_text(f"[{'t' * 990}]\n" + "".join(f"k{n}={{}}\n" for n in range(95_000)) + "[a]")
+suggestion = run("--schema", "tables.toml", "suggest", "small", "a.b.c", "3").stdout
+assert "in the table a, add b.c = 3" in suggestion, suggestion
+
 expect_refusal("#" * ((1 << 20) + 1), "has more than 1,048,576 bytes")
 expect_refusal(f"k = [{'1,' * 500_000}]", "has more than 100,000 values")
 expect_refusal(f"[{'k.' * 5_000}k]", "is nested more than 32 levels deep")

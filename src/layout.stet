@@ -1,0 +1,129 @@
+// Finds where a new setting can be written in a file. That depends on how its tables were written,
+// which tomllib doesn't report, so this goes through the text. tomllib has accepted that text, so
+// nothing here checks it again, and its nesting is within the limit.
+import scan { Scanner }
+import ./documents { Document }
+import ./toml { Key }
+
+const bare_name_bytes = ascii_set_where(byte => toml.is_bare(byte))
+const scalar_ends = ascii_set(",]\}#\n")
+
+// `path` is the key of what's being scanned, and `depth` is the best answer so far.
+type Search { scanner: Scanner, key: [Text], path: Key = [], depth: Size = 0 }
+
+// Returns how many of the key's names lead to the deepest table on its way that has its own header
+// or braces, or 0 if none has. TOML can't reopen a table, so the setting has to be written there.
+//
+// The key mustn't lead through an array, and the schema allows none that does. So a table in an
+// array is never on its way, and needn't be told from any other.
+pub fn depth_to_add_at(document: Document, key: [Text]) -> Size {
+  var search = Search { scanner: scan.new(document.source, scan.Comments { line: "#" }), key }
+  while search.scanner.skip_to_token() is some(next) {
+    if next == '[' { search.header() } else { search.entry() }
+  }
+
+  search.depth
+}
+
+// Scans `[key]` or `[[key]]`.
+fn Search.header(edit self) {
+  @scanner.skip_while("[")
+  @path = read_key(edit @scanner)
+  @scanner.skip_while("]")
+  @found_table()
+}
+
+// Scans `key = value`.
+fn Search.entry(edit self) {
+  table_depth = @path.size
+  @path.append(read_key(edit @scanner))
+  if not @scanner.eat("=") { panic("tomllib found a value for each key") }
+  @value()
+  @path.truncate(table_depth)
+}
+
+fn Search.value(edit self) {
+  if @scanner.eat_token("\{") {
+    @found_table()
+    while not @scanner.eat_token("}") {
+      @entry()
+      _ = @scanner.eat_token(",")
+    }
+  } else if @scanner.eat_token("[") {
+    while not @scanner.eat_token("]") {
+      @value()
+      _ = @scanner.eat_token(",")
+    }
+  } else if read_string(edit @scanner) is none {
+    if @scanner.eat_until_one_of(scalar_ends).is_empty() { panic("tomllib found a value here") }
+  }
+}
+
+fn Search.found_table(edit self) {
+  if @depth < @path.size < @key.size and @key[..@path.size] == @path { @depth = @path.size }
+}
+
+// Reads a dotted key, and the space after it.
+fn read_key(edit scanner: Scanner) -> Key {
+  var key: Key = []
+  loop {
+    _ = scanner.skip_to_token()
+    key.push(read_name(edit scanner))
+    if not scanner.eat_token(".") { return key }
+  }
+}
+
+fn read_name(edit scanner: Scanner) -> Text {
+  has_escapes = scanner.peek() == '"'
+  name = read_string(edit scanner) else return scanner.eat_while(bare_name_bytes)
+  if has_escapes { unescaped(name) } else { name }
+}
+
+// Returns what's between the quotes, as it's written, or none if no string comes next.
+fn read_string(edit scanner: Scanner) -> Text? {
+  quote = try [`"""`, "'''", `"`, "'"].first_where(each => scanner.rest.starts_with(each))
+  _ = scanner.eat(quote)
+  start = scanner.offset()
+
+  // A string of several lines may end with quotes of its own, just before the closing three.
+  while not scanner.rest.starts_with(quote)
+      or (quote.size == 3 and scanner.rest[1..].starts_with(quote)) {
+    char = scanner.next() else panic("tomllib found the end of each string")
+    if char == '\\' and quote[0] == '"' { _ = scanner.next() }
+  }
+
+  text: Text = scanner.text_since(start)
+  _ = scanner.eat(quote)
+  text
+}
+
+fn unescaped(name: Str) -> Text {
+  var scanner = scan.new(name), text = ""
+  loop {
+    text.add(scanner.eat_until('\\'))
+    if not scanner.eat("\\") { return text }
+    text.push_char(read_escape(edit scanner) else panic("tomllib accepted each escape"))
+  }
+}
+
+// Reads what follows a backslash.
+fn read_escape(edit scanner: Scanner) -> Char? {
+  match try scanner.next() {
+    '"' => '"'
+    '\\' => '\\'
+    'b' => '\u{8}'
+    't' => '\t'
+    'n' => '\n'
+    'f' => '\u{c}'
+    'r' => '\r'
+    'u' => read_code_point(edit scanner, 4)
+    'U' => read_code_point(edit scanner, 8)
+    else => none
+  }
+}
+
+fn read_code_point(edit scanner: Scanner, digit_count: Size) -> Char? {
+  digits: Text = scanner.rest.first_bytes(digit_count)
+  _ = scanner.eat(digits)
+  Char.of(try u32.of(try digits.parse_digits(16)))
+}
