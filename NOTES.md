@@ -1,14 +1,13 @@
 # Notes
 
 ## Open questions
-- Is an environment "disturbed" if its value stays the same, but would come from another file after
-  the edit? Here it's mentioned, but only a changed value counts when the layers are compared.
-- The spec asks for limits on size and depth, and gives no numbers. Those in README.md are my choice.
+None.
 
 ## Rules that must always hold
 1. The file that's named as a setting's source is the one whose value won, however deep the setting is.
 2. I see every value that was overridden, in order, and none that wasn't.
-3. If I make the suggested edit, my environment gets the value that I asked for.
+3. If I put the suggested text, exactly as it's given, where I'm told, the file still parses, my
+   environment gets the value that I asked for, and no other setting changes.
 4. No other environment changes unless I was told beforehand, and no other layer would change fewer.
 5. A broken or missing file, a wrong type or a misspelled key is an error. It never quietly lets a
    lower layer win.
@@ -17,8 +16,12 @@
 ## Other rules
 - `explain` reads only its own environment's files. `suggest` reads every environment's, and gives no
   advice while any has a problem. A file that the order doesn't list is never read.
+- An environment whose value stays the same, but would come from another file after the edit, is
+  mentioned. Only a changed value counts when the layers are compared.
 - If several layers would change equally few other environments, `suggest` picks the highest.
 - `suggest` never proposes a new file or a change to the order, and sets one setting, not a table.
+- A header counts as a place for a new setting however it's spaced or quoted. Text in a comment or a
+  string is never a header.
 - `suggest` refuses, with exit code 1, if the edit might take the file over the limits on size.
 - No setting is required. Asking about one that no layer sets isn't an error.
 - Types aren't converted, so `1` isn't a float. "datetime" may have an offset or not.

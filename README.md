@@ -36,6 +36,17 @@ are written as in TOML, but a string needs no quotes. Put `--` before a value su
 The exit code is 1 for a problem in the files, 2 for a mistake in the question, and 3 if the output
 couldn't be written.
 
+## Adding a setting
+
+If the file to edit doesn't have the setting yet, `suggest` says what to add, and where:
+
+- **`in the table http, add retry.timeout = 2`** means on the line right under the header `[http]`, or
+  as the first entry in the braces of `http = { … }`, with a comma if others follow.
+- **`at the top of the file, add http.retry.timeout = 2`** means as the file's first line.
+
+The table that's named is the deepest one on the way to the setting that has its own header or braces
+in that file. One that's only made by a dotted key, or implied by a longer header, is never named.
+
 ## The folder
 
 **order.toml** lists each environment's files, lowest first. **schema.toml** looks like the files that
@@ -80,7 +91,8 @@ comparing two values, which are only tested.
 ## What's only tested
 
 The Python code; reading the files, the order, the schema and your question; the other limits;
-refusing a file that has two names; listing a table's settings; and the wording of the answers,
-including where in the file a new line goes. test/model.py compares the built program with a separate
-model on random folders, and makes each edit that it suggests. test/large.py runs the largest files,
-and hostile ones.
+refusing a file that has two names; listing a table's settings; finding where in the file a new line
+goes; and the wording of the answers. test/model.py compares the built program with a separate model
+on random folders, and makes each edit that it suggests. test/additions.py puts each suggested line
+into the text of a file with a random layout, and checks that it still parses and that only that
+setting has changed. test/large.py runs the largest files, and hostile ones.
