@@ -39,6 +39,7 @@ spec fn origins_in(layers: [Frozen<Layer>], key: [Text]) -> [Origin] {
 
 pub fn Layer.setting(self, key: [Text]) -> read Value? {
   from self
+  claim identical(result, toml.setting_at(@document.root, key))
 
   value = try @document.root.at(key)
   if value is :table(_) { none } else { value }

@@ -19,10 +19,38 @@ pub type Value = scalar(Scalar) | array(List<Value>) | table(Map<Text, Value>)
 // The names that lead through nested tables. `a.b` has two, and `"a.b"` has one.
 pub type Key = List<Text>
 
+// What a key means: `a.b.c` is the entry named `c` in the table that's at `a.b`.
+pub spec fn value_at(root: Value, key: [Text]) -> Value? {
+  name = key.last() else return root
+  :table(entries) = try value_at(root, key[..key.size - 1]) else return none
+  entries.get(name)
+}
+
+// A setting is anything but a table.
+pub spec fn setting_at(root: Value, key: [Text]) -> Value? {
+  value = try value_at(root, key)
+  if value is :table(_) { none } else { value }
+}
+
+// A key can be followed in two parts, wherever it's cut.
+pub proof fn follow_in_parts(root: Value, key: [Text], cut: Int) {
+  require 0 <= cut <= key.size
+
+  claim if value_at(root, key[..cut]) is some(middle) {
+    identical(value_at(root, key), value_at(middle, key[cut..]))
+  } else {
+    value_at(root, key) is none
+  }
+
+  if cut < key.size { follow_in_parts(root, key[..key.size - 1], cut) }
+}
+
 // Returns what's at `key` below this value. The items of an array have no keys.
 pub fn Value.at(self, key: [Text]) -> read Value? {
   from self
+  claim identical(result, value_at(self, key))
 
+  proof follow_in_parts(self, key, min(key.size, 1))
   [name, ..] = key else return self
   :table(entries) = self else return none
   (try entries.get(name)).at(key[1..])
