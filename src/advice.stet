@@ -1,7 +1,7 @@
 // Chooses the file in which to set a value, so that it reaches one environment and changes the
 // fewest others.
 import ./layers { Environment, Layer, Origin, outcome }
-import ./toml { Key, Value }
+import ./toml { Key, Value, is_same }
 
 pub data Proposal { key: Key, value: Value }
 
@@ -58,7 +58,7 @@ spec fn works(environment: Environment, file: Str, proposal: Proposal) -> Bool {
 spec fn true_effect(environment: Environment, file: Str, proposal: Proposal) -> Effect {
   if not works(environment, file, proposal) { return :unaffected }
   before = outcome(environment.layers, proposal.key) else return :changed
-  if not before.value.equals(proposal.value) { return :changed }
+  if not is_same(before.value, proposal.value) { return :changed }
   if before.file == file { :unaffected } else { :taken_over }
 }
 
@@ -70,7 +70,7 @@ spec fn is_untouched(environment: Environment, file: Str, proposal: Proposal) ->
     or (before is some(was)
       and after is some(now)
       and was.file == now.file
-      and was.value.equals(now.value))
+      and is_same(was.value, now.value))
 }
 
 // The positions of the other environments on which the edit has this effect.
@@ -123,7 +123,7 @@ pub fn advise(environments: [Environment], target: Size, proposal: Proposal) -> 
 
   claim (result is none)
     == (outcome(environments[target].layers, proposal.key) is some(now)
-      and now.value.equals(proposal.value))
+      and is_same(now.value, proposal.value))
 
   // Each edit gives the value, and lists exactly the other environments that it affects.
   claim if result is some(advice) {
@@ -173,7 +173,8 @@ pub fn advise(environments: [Environment], target: Size, proposal: Proposal) -> 
 
 fn has_value(environment: Environment, proposal: Proposal) -> Bool {
   claim result
-    == (outcome(environment.layers, proposal.key) is some(now) and now.value.equals(proposal.value))
+    == (outcome(environment.layers, proposal.key) is some(now)
+      and is_same(now.value, proposal.value))
 
   source = environment.source(proposal.key) else return false
   source.setting(proposal.key) is some(value) and value.equals(proposal.value)

@@ -1,3 +1,4 @@
+import ./documents
 import ./helpers { environment_of }
 import ./toml { Scalar }
 
@@ -41,6 +42,28 @@ test "an environment that had no value is changed by getting one" {
   environments = [environment_of("one", [quiet]), environment_of("two", [quiet])]
   expect advise(environments, 1, set_to(5))
     == Advice { edits: [edit_of("quiet", changed: [0])], best: 0 }
+}
+
+fn list_is(written: Str) -> Proposal {
+  value = documents.parse("x = {written}").root.at(["x"]) else panic("x was set")
+  Proposal { key: ["list"], value }
+}
+
+test "a value is the same in any spelling, and different if any part of it is" {
+  environments = [environment_of("one", [("base", "list = [\{ a = 16, b = ['x'] }, \{}]")])]
+  expect advise(environments, 0, list_is(`[{ b = ["x"], a = 0x10 }, {}]`)) is none
+
+  different = each(
+    `[{}, { a = 16, b = ["x"] }]`,
+    `[{ a = 16, b = ["x"] }]`,
+    `[{ a = 16, b = ["x"] }, {}, {}]`,
+    `[{ a = 16, b = ["x"] }, []]`,
+    `[{ a = 16, b = ["x"] }, { c = 1 }]`,
+    `[{ a = 16 }, {}]`,
+    `[{ a = "16", b = ["x"] }, {}]`,
+    `[{ a = 16, b = ["X"] }, {}]`,
+  )
+  expect advise(environments, 0, list_is(different)) is not none
 }
 
 test "no edit is needed for the value that wins, but one is for a value that was overridden" {

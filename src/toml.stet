@@ -56,8 +56,45 @@ pub fn Value.at(self, key: [Text]) -> read Value? {
   (try entries.get(name)).at(key[1..])
 }
 
-// Claims and code both call this, since the prover doesn't relate their `==` on a tree of Maps.
-pub fn Value.equals(self, other: Value) -> Bool { self == other }
+// What it means for two values to be the same. An array's order matters, and a table's doesn't.
+pub spec fn is_same(a: Value, b: Value) -> Bool {
+  match a {
+    :scalar(ours) => b is :scalar(theirs) and ours.kind == theirs.kind and ours.text == theirs.text
+    :array(ours) => b is :array(theirs)
+      and ours.size == theirs.size
+      and every at, item in ours { is_same(item, theirs[at]) }
+    :table(ours) => b is :table(theirs)
+      and (every name, _ in theirs { ours.has(name) })
+      and every name, entry in ours { theirs.get(name) is some(other) and is_same(entry, other) }
+  }
+}
+
+// This is written out, since the prover doesn't see inside `==` on a tree of Maps.
+pub fn Value.equals(self, other: Value) -> Bool {
+  claim result == is_same(self, other)
+
+  match self {
+    :scalar(ours) => other is :scalar(theirs) and ours == theirs
+    :array(ours) => {
+      :array(theirs) = other else return false
+      if ours.size != theirs.size { return false }
+      for at, item in ours {
+        if not item.equals(theirs[at]) { return false }
+      }
+
+      true
+    }
+    :table(ours) => {
+      :table(theirs) = other else return false
+      for name, entry in ours {
+        twin = theirs.get(name) else return false
+        if not entry.equals(twin) { return false }
+      }
+
+      theirs.all((name, _) => ours.has(name))
+    }
+  }
+}
 
 pub fn Value.description(self) -> Str {
   match self {

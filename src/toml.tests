@@ -20,3 +20,7 @@ test "values are written as TOML" {
 expect written_key(["http", "max-age_2"]) == "http.max-age_2"
 expect written_key(["a.b", "", "é"]) == `"a.b".""."é"`
 expect quoted("\"\\\n\t\u{1b}\u{202e}") == `"\"\\\n\t\u001b\u202e"`
+
+test "comparing two values agrees with ==" (a: Value, b: Value) {
+  expect a.equals(b) == (a == b) and a.equals(a)
+}
