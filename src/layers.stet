@@ -3,7 +3,7 @@
 // Tables are merged name by name, at every depth. Anything else is a setting, which a higher layer
 // replaces whole. That includes an array, so every setting has exactly one source.
 import ./documents { Document }
-import ./toml { Key, Value }
+import ./toml { Key, Value, setting_at, value_at }
 
 pub data Layer { file: Text, document: Document }
 
@@ -39,7 +39,7 @@ spec fn origins_in(layers: [Frozen<Layer>], key: [Text]) -> [Origin] {
 
 pub fn Layer.setting(self, key: [Text]) -> read Value? {
   from self
-  claim identical(result, toml.setting_at(@document.root, key))
+  claim identical(result, setting_at(@document.root, key))
 
   value = try @document.root.at(key)
   if value is :table(_) { none } else { value }
@@ -101,20 +101,80 @@ pub fn Environment.history(self, key: [Text]) -> History? {
   History { winner, overridden: origins }
 }
 
+// Says that `key` is at or below `prefix`, and that some layer sets it.
+pub spec fn is_set_below(layers: [Frozen<Layer>], prefix: [Text], key: [Text]) -> Bool {
+  prefix.is_prefix_of(key)
+    and any layer in layers { setting_at(layer.document.root, key) is not none }
+}
+
 // Lists the settings at or below `prefix` that any layer sets, sorted.
 pub fn Environment.keys(self, prefix: [Text]) -> List<Key> {
+  // No setting is left out, made up or listed twice.
+  claim every key: Key { result.has(key) == is_set_below(@layers, prefix, key) }
+  claim result.all_distinct(key => key)
+
   var keys = Set<Key>()
-  for layer in @layers {
+  for at, layer in @layers {
+    invariant every key: Key { keys.has(key) == is_set_below(@layers[..at], prefix, key) }
+
+    prove every key: Key {
+      if prefix.is_prefix_of(key) {
+        (setting_at(layer.document.root, key) is not none)
+          == (value_at(layer.document.root, prefix) is some(value)
+            and has_setting(value, prefix, key))
+      }
+    } by {
+      toml.follow_in_parts(layer.document.root, key, prefix.size)
+    }
+
     if layer.document.root.at(prefix) is some(value) { add_keys(value, prefix, edit keys) }
   }
 
   keys.keys().sorted()
 }
 
-fn add_keys(value: Value, key: [Text], edit keys: Set<Key>) {
+// Says that `key` names a setting in `value`, which is itself at `place`.
+spec fn has_setting(value: Value, place: [Text], key: [Text]) -> Bool {
+  place.is_prefix_of(key) and setting_at(value, key[place.size..]) is not none
+}
+
+proof fn setting_is_in_an_entry(value: Value, place: [Text], key: [Text]) {
+  claim has_setting(value, place, key)
+    == if value is :table(entries) {
+      any name, entry in entries { has_setting(entry, place + [name], key) }
+    } else {
+      key == place
+    }
+
+  if place.is_prefix_of(key) and key.size > place.size {
+    toml.follow_in_parts(value, key[place.size..], 1)
+    prove (place + [key[place.size]]).is_prefix_of(key)
+  }
+}
+
+fn add_keys(value: Value, place: [Text], edit keys: Set<Key>) {
+  claim every key: Key {
+    keys.has(key) == ((old keys).has(key) or has_setting(value, place, key))
+  }
+
   if value is :table(entries) {
-    for name, entry in entries { add_keys(entry, key + [name], edit keys) }
+    for name, entry in entries {
+      invariant every key: Key {
+        keys.has(key)
+          == ((old keys).has(key) or any done, its_value in entries {
+            not _rest.has(done) and has_setting(its_value, place + [done], key)
+          })
+      }
+
+      add_keys(entry, place + [name], edit keys)
+    }
   } else {
-    _ = keys.add(key)
+    _ = keys.add(place)
+  }
+
+  prove every key: Key {
+    keys.has(key) == ((old keys).has(key) or has_setting(value, place, key))
+  } by {
+    setting_is_in_an_entry(value, place, key)
   }
 }
