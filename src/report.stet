@@ -1,31 +1,34 @@
 // Words the answers.
 import ./advice { Advice, Edit, Proposal }
-import ./layers { Environment, History, Layer }
+import ./layers { Environment, Layer, outcome }
 import ./layout
 import ./order { Order }
-import ./toml { Value }
+import ./toml { Key, Value }
 
 const array_rule = "arrays are replaced whole, so no items come from lower layers"
 
 // Explains each setting at or below `prefix`.
 pub fn explanation(environment: Environment, prefix: [Text], order: Order) -> Text {
-  files = environment.layers.map(layer => layer.file).join(", ")
-  var output = "Layers of {toml.written_name(environment.name)}, lowest first: {files}\n"
+  // After the heading, there's one paragraph for each key that's listed, and nothing else.
+  claim result.bytes
+    == heading(environment, prefix, environment.keys(prefix)).bytes
+      + environment.keys(prefix)
+        .flat_map(key => { paragraph(environment, key, count_users(order)).bytes })
 
   keys = environment.keys(prefix)
-  if keys.is_empty() {
-    subject = if prefix.is_empty() { "anything" } else { toml.written_key(prefix) }
-    output.add("\nNo layer sets {subject}.\n")
-  }
-
   users = count_users(order)
-  for key in keys {
-    history = environment.history(key) else panic("some layer sets each key that's listed")
-    output.add("\n")
-    output.add(setting(key, history, users[history.winner.file] - 1))
-  }
-
+  var output = heading(environment, prefix, keys)
+  for key in keys { output.add(paragraph(environment, key, users)) }
   output
+}
+
+fn heading(environment: Environment, prefix: [Text], keys: [Key]) -> Text {
+  files = environment.layers.map(layer => layer.file).join(", ")
+  output = "Layers of {toml.written_name(environment.name)}, lowest first: {files}\n"
+  if not keys.is_empty() { return output }
+
+  subject = if prefix.is_empty() { "anything" } else { toml.written_key(prefix) }
+  output + "\nNo layer sets {subject}.\n"
 }
 
 // Counts the environments that use each file.
@@ -38,15 +41,21 @@ fn count_users(order: Order) -> Map<Text, Int> {
   users
 }
 
-fn setting(key: [Text], history: History, other_users: Int) -> Text {
+fn paragraph(environment: Environment, key: [Text], users: Map<Text, Int>) -> Text {
+  // It begins with the key, and with the value and the file that won.
+  claim outcome(environment.layers, key) is some(winner)
+    and result.starts_with("\n{assignment(key, winner.value)}\n  set by     {winner.file}\n")
+
+  history = environment.history(key) else panic("some layer sets each key that's listed")
   winner = history.winner
-  var output = "{assignment(key, winner.value)}\n  set by     {winner.file}\n"
+  var output = "\n{assignment(key, winner.value)}\n  set by     {winner.file}\n"
   for origin in reverse history.overridden {
     output.add("  overrides  {origin.value.written()} from {origin.file}\n")
   }
 
   if winner.value is :array(_) { output.add("  rule       {array_rule}\n") }
 
+  other_users = users[winner.file] - 1
   sharing = if other_users == 0 {
     "which no other environment uses"
   } else {
