@@ -11,7 +11,14 @@ pub const max_depth = 32
 // it.
 pub const max_key_bytes = 1_000
 
-pub data Document { source: Text, root: Value, value_count: Size }
+pub type Document {
+  pub readonly source: Text,
+  pub readonly root: Value,
+  pub readonly value_count: Size,
+}
+  // Whatever Python returned, a document is within all four limits.
+  claim is_within_limits(@root, @source.size)
+  claim @value_count == total_values(@root, max_depth)
 
 pub type ParseError =
   | not_toml(Text)
@@ -34,17 +41,25 @@ pub fn ParseError.message(self) -> Text {
   }
 }
 
-// Says that nothing in the value is inside more than `levels` tables and arrays.
-spec fn is_within(value: Value, levels: Int) -> Bool {
-  levels >= 0 and match value {
+// The numbers are README.md's. They're repeated here, so that a slip in a constant breaks a proof.
+pub spec fn is_within_limits(root: Value, bytes: Int) -> Bool {
+  bytes <= 1_048_576 and total_values(root, 32) <= 100_000 and is_within(root, 32, 1_000)
+}
+
+// Says that nothing in the value is inside more than `levels` tables and arrays, and that the names
+// on the way to it have at most `key_bytes` bytes in all.
+pub spec fn is_within(value: Value, levels: Int, key_bytes: Int) -> Bool {
+  levels >= 0 and key_bytes >= 0 and match value {
     :scalar(_) => true
-    :array(items) => every item in items { is_within(item, levels - 1) }
-    :table(entries) => every _, entry in entries { is_within(entry, levels - 1) }
+    :array(items) => every item in items { is_within(item, levels - 1, key_bytes) }
+    :table(entries) => every name, entry in entries {
+      is_within(entry, levels - 1, key_bytes - name.size)
+    }
   }
 }
 
 // Counts the values down to `levels`, which is all of them if `is_within` holds.
-spec fn total_values(value: Value, levels: Int) -> Int {
+pub spec fn total_values(value: Value, levels: Int) -> Int {
   decreases max(levels, 0)
 
   if levels <= 0 { return 1 }
@@ -56,10 +71,7 @@ spec fn total_values(value: Value, levels: Int) -> Int {
 }
 
 pub fn parse(source: Str) -> Document {
-  claim if succeeds { is_within(result.root, max_depth) }
-  claim if succeeds {
-    total_values(result.root, max_depth) == result.value_count <= max_values
-  }
+  claim if succeeds { result.source == source }
 
   if source.size > max_bytes { fail ParseError.too_many_bytes }
 
@@ -103,7 +115,10 @@ fn build_root(nodes: [Node]) -> Value {
 // Builds the value that starts at `nodes[next]`, and moves `next` past it. That value is inside
 // `depth` tables and arrays, and the names in its key have `key_bytes` bytes in all.
 fn build(nodes: [Node], edit next: Size, depth: Size, key_bytes: Int) -> Value {
-  claim if succeeds { is_within(result, max_depth - depth) }
+  claim if succeeds {
+    is_within(result, max_depth - depth, max_key_bytes - key_bytes)
+  }
+
   claim if succeeds { total_values(result, max_depth - depth) == next - old next }
 
   if depth > max_depth { fail ParseError.too_deep }

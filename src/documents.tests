@@ -51,7 +51,8 @@ test "the size is limited" {
 
 test "a new setting needs room for its tables, and for all that's in its value" {
   value = parse("x = [\{ y = 1 }]").root.at(["x"]) else panic("x was set")
-  document = Document { ..parse(""), value_count: 99_996 }
+  document = parse("z = [{"0,".repeat(99_994)}]")
+  expect document.value_count == 99_996
   expect document.has_room_for(["a", "b"], value)
   expect not document.has_room_for(["a", "b", "c"], value)
 }
