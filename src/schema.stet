@@ -3,7 +3,7 @@
 //     hosts = ["string"]
 //     http.timeout = "integer"
 //     labels."*" = "string"
-import ./toml { Kind, Value }
+import ./toml { Kind, Value, setting_at, value_at }
 
 pub type Shape = scalar(Kind) | array(Shape) | table(Map<Text, Shape>)
 
@@ -39,9 +39,16 @@ fn place_of(parent: Str, name: Str) -> Text {
   if parent.is_empty() { toml.written_name(name) } else { "{parent}.{toml.written_name(name)}" }
 }
 
+pub spec fn shape_at(shape: Shape, key: [Text]) -> Shape? {
+  [name, ..] = key else return shape
+  :table(fields) = shape else return none
+  shape_at(try (fields.get(name) else fields.get(any_name)), key[1..])
+}
+
 // Returns the shape of what may be at `key`, or none if the schema doesn't allow that key.
 pub fn Shape.at(self, key: [Text]) -> read Shape? {
   from self
+  claim identical(result, shape_at(self, key))
 
   [name, ..] = key else return self
   :table(fields) = self else return none
@@ -70,6 +77,36 @@ pub spec fn fits(value: Value, shape: Shape) -> Bool {
       (fields.get(name) else fields.get(any_name)) is some(field) and fits(entry, field)
     }
   }
+}
+
+// Whatever is in a file that fits the schema has the type that the schema gives to its key.
+pub proof fn part_fits(root: Value, shape: Shape, key: [Text]) {
+  require fits(root, shape)
+
+  claim if value_at(root, key) is some(part) {
+    shape_at(shape, key) is some(its_shape) and fits(part, its_shape)
+  }
+
+  if key.size > 0 {
+    toml.follow_in_parts(root, key, 1)
+    if root is :table(entries)
+        and entries.get(key[0]) is some(entry)
+        and shape is :table(fields)
+        and (fields.get(key[0]) else fields.get(any_name)) is some(field) {
+      part_fits(entry, field, key[1..])
+    }
+  }
+}
+
+// Each key's source is found by itself. That would name a setting that had lost, if a higher layer
+// could replace a table on its way with a value, or the setting with a table. Neither can happen.
+pub proof fn layers_never_clash(one: Value, another: Value, shape: Shape, key: [Text]) {
+  require fits(one, shape), fits(another, shape)
+
+  claim if value_at(one, key) is some(:table(_)) { setting_at(another, key) is none }
+
+  part_fits(one, shape, key)
+  part_fits(another, shape, key)
 }
 
 // Describes each part of `value` that has the wrong type, or a name that the schema doesn't allow.
