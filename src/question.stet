@@ -2,6 +2,7 @@
 import system
 import ./advice { Proposal }
 import ./documents
+import ./edits
 import ./schema { Shape }
 import ./toml { Key, Scalar, Value }
 
@@ -30,6 +31,8 @@ pub fn read_key(typed: Str, shape: Shape) -> Key {
 
 // Reads a value for one setting, and holds it to the same schema and limits as a file.
 pub fn read_proposal(typed_key: Str, typed_value: Str, shape: Shape) -> Proposal {
+  claim if succeeds { edits.is_valid(result, shape) }
+
   key = read_key(typed_key, shape)
   name = toml.written_key(key)
   if shape.at(key) is some(:table(_)) {
@@ -49,7 +52,11 @@ pub fn read_proposal(typed_key: Str, typed_value: Str, shape: Shape) -> Proposal
   problems = schema.mismatches(document.root, shape)
   if not problems.is_empty() { fail BadQuestion { problems } }
 
-  (_, value) = only_setting(document.root) else fail not_a_value
+  if only_setting(document.root) is none { fail not_a_value }
+  value = document.root.at(key) else fail not_a_value
+
+  proof schema.part_fits(document.root, shape, key)
+  proof edits.part_is_within(document.root, key, documents.max_depth, documents.max_key_bytes)
   Proposal { key, value }
 }
 

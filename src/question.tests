@@ -49,3 +49,23 @@ test "anything but one value is refused" {
   expect proposed("a", each("", "five", "1\nname = 'x'", "1\n[labels]")) fails BadQuestion { .. }
   expect proposed("name", each("'open", system.decode_file_name([0xff]))) fails BadQuestion { .. }
 }
+
+test "a value is held to the limits where it would be, below its key" {
+  name = "n".repeat(994)
+  expect proposed("labels.{name}", "x") == `"x"`
+  expect proposed("labels.{name}n", "x") fails BadQuestion {
+    problems: ["the key has a key of more than 1,000 bytes"],
+  }
+
+  shape = shape_of("'*'.'*' = [\{ '*' = 'integer' }]")
+  expect read_proposal("a.{name}", "[\{ 12345 = 1 }]", shape).key == ["a", name]
+  expect read_proposal("a.{name}", "[\{ 123456 = 1 }]", shape) fails BadQuestion {
+    problems: ["the value has a key of more than 1,000 bytes"],
+  }
+
+  deep = shape_of("'*' = {"[".repeat(31)}'integer'{"]".repeat(31)}")
+  expect read_proposal("a", "{"[".repeat(31)}1{"]".repeat(31)}", deep).key == ["a"]
+  expect read_proposal("a", "{"[".repeat(32)}1{"]".repeat(32)}", deep) fails BadQuestion {
+    problems: ["the value is nested more than 32 levels deep"],
+  }
+}
