@@ -87,19 +87,29 @@ pub fn parse(source: Str) -> Document {
 
 // Says whether the document is sure to stay within the limits on size if this setting is added.
 pub fn Document.has_room_for(self, key: [Text], value: Value) -> Bool {
-  punctuation = 16  // For the equals sign, spaces, line ends, and a table's brackets or a comma.
-  bytes = toml.written_key(key).size + value.written().size + punctuation
+  claim result
+    == (@source.size + toml.assignment(key, value).size + 13 <= max_bytes
+      and @value_count + key.size - 1 + total_values(value, max_depth - key.size) <= max_values)
+
+  punctuation = 13  // For spaces, line ends, and a table's brackets or a comma.
+  bytes = toml.assignment(key, value).size + punctuation
   new_tables = key.size - 1
   bytes <= max_bytes - @source.size
-    and new_tables + count_values(value) <= max_values - @value_count
+    and new_tables + count_values(value, max_depth - key.size) <= max_values - @value_count
 }
 
-fn count_values(value: Value) -> Int {
+fn count_values(value: Value, levels: Int) -> Int {
+  claim result == total_values(value, levels)
+
+  if levels <= 0 { return 1 }
+  var count = 1
   match value {
-    :scalar(_) => 1
-    :array(items) => 1 + items.sum(item => count_values(item))
-    :table(entries) => 1 + entries.map((_, entry) => count_values(entry)).sum()
+    :scalar(_) => {}
+    :array(items) => for item in items { count += count_values(item, levels - 1) }
+    :table(entries) => for _, entry in entries { count += count_values(entry, levels - 1) }
   }
+
+  count
 }
 
 fn build_root(nodes: [Node]) -> Value {

@@ -3,7 +3,7 @@ import ./advice { Advice, Edit, Proposal }
 import ./layers { Environment, Layer, outcome }
 import ./layout
 import ./order { Order }
-import ./toml { Key, Value }
+import ./toml { Key, assignment }
 
 const array_rule = "arrays are replaced whole, so no items come from lower layers"
 
@@ -95,8 +95,6 @@ pub fn suggestion(
 fn goal(environment: Environment, proposal: Proposal) -> Text {
   "{assignment(proposal.key, proposal.value)} in {toml.written_name(environment.name)}"
 }
-
-fn assignment(key: [Text], value: Value) -> Text { "{toml.written_key(key)} = {value.written()}" }
 
 fn instruction(layer: Layer, proposal: Proposal) -> Text {
   key = proposal.key

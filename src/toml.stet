@@ -117,6 +117,8 @@ pub fn Value.written(self) -> Text {
   }
 }
 
+pub fn assignment(key: [Text], value: Value) -> Text { "{written_key(key)} = {value.written()}" }
+
 pub fn written_key(key: [Text]) -> Text { key.map(name => written_name(name)).join(".") }
 
 pub fn written_name(name: Str) -> Text {
