@@ -47,6 +47,7 @@ pub fn Layer.setting(self, key: [Text]) -> read Value? {
 
 pub fn Environment.layer(self, file: Str) -> read Layer {
   from self
+  claim result.file == file and any layer in @layers { identical(layer.value, result) }
 
   (@layers.first_where(layer => layer.file == file) else panic("the file is a layer")).value
 }

@@ -4,6 +4,7 @@
 import cli
 import io
 import ./advice
+import ./edits
 import ./folder { Broken, Folder, Source }
 import ./question { BadQuestion, bad_question }
 import ./report
@@ -51,6 +52,16 @@ fn explain(config: Folder, name: Str, typed_key: Text?) -> Text {
 
 // Every environment is read, since an edit's effects can't be told while one of them is broken.
 fn suggest(config: Folder, name: Str, typed_key: Str, typed_value: Str) -> Text {
+  // No edit is suggested that would keep its file from loading, or change another setting.
+  claim before report.suggestion(all, at, wanted, offered) {
+    edits.is_safe(
+      all[at].layer(offered.edits[offered.best].file).document,
+      wanted,
+      toml.assignment(wanted.key, wanted.value),
+      config.shape,
+    )
+  }
+
   target = find_environment(config, name)
   proposal = question.read_proposal(typed_key, typed_value, config.shape)
   environments = config.load(config.order)
@@ -65,6 +76,7 @@ fn suggest(config: Folder, name: Str, typed_key: Str, typed_value: Str) -> Text 
     }
   }
 
+  proof edits.room_makes_it_safe(layer.document, proposal, config.shape)
   report.suggestion(environments, target, proposal, found)
 }
 
