@@ -23,6 +23,7 @@ None.
 - A header counts as a place for a new setting however it's spaced or quoted. Text in a comment or a
   string is never a header.
 - `suggest` refuses, with exit code 1, if the edit might take the file over the limits on size.
+  If that's true of one of the other layers, it says so, and not that the layer would work too.
 - No setting is required. Asking about one that no layer sets isn't an error.
 - Types aren't converted, so `1` isn't a float. "datetime" may have an offset or not.
 - Values are shown in one spelling, so `0x10` is shown as `16`, and equals it. The same moment in two

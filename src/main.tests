@@ -333,6 +333,21 @@ test "suggest refuses an edit that would make the file too large to read" with s
   })
 }
 
+test "suggest doesn't say that a layer would work if it has no room" with scenarios {
+  with_tool(() => {
+    write_file("c/defaults.toml", "#".repeat(1_048_570))
+    expect run_command("c suggest dev http.timeout 1") == answered("""
+      To get http.timeout = 1 in dev, edit dev.toml:
+        at the top of the file, add http.timeout = 1
+
+      No other environment is affected.
+
+      The other layers:
+        defaults.toml may go over the limits on size
+      """)
+  })
+}
+
 test "a reader that goes away ends the tool with 141" with scenarios {
   with_tool(() => {
     process = start_command("c check")

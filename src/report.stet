@@ -86,7 +86,7 @@ pub fn suggestion(
   output.add(side_effects(environments, best, proposal.key))
   if environment.layers.size > 1 {
     output.add("\nThe other layers:\n")
-    output.add(alternatives(environments, environment, advice, proposal.key))
+    output.add(alternatives(environments, environment, advice, proposal))
   }
 
   output
@@ -154,14 +154,19 @@ fn alternatives(
   environments: [Environment],
   target: Environment,
   advice: Advice,
-  key: [Text],
+  proposal: Proposal,
 ) -> Text {
+  key = proposal.key
   var output = ""
   for layer in reverse target.layers {
     if layer.file == advice.edits[advice.best].file { continue }
 
     verdict = if advice.edits.first_where(each => each.file == layer.file) is some(other) {
-      "would work too, and {summary(environments, other)}"
+      if layer.document.has_room_for(key, proposal.value) {
+        "would work too, and {summary(environments, other)}"
+      } else {
+        "may go over the limits on size"
+      }
     } else {
       "would be overridden by {source_file(target, key) else panic("only a source hides a layer")}"
     }
