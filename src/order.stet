@@ -8,7 +8,24 @@ pub type Order = Map<Text, List<Text>>
 
 pub data InvalidOrder { message: Text }
 
+// Says that `files` is exactly the array's strings, in order. There's at least one, and none twice.
+spec fn is_list_of(list: Value, files: [Text]) -> Bool {
+  list is :array(items)
+    and 0 < files.size == items.size
+    and files.all_distinct(file => file)
+    and every at, item in items {
+      item is :scalar(scalar) and scalar.kind == :string and scalar.text == files[at]
+    }
+}
+
 pub fn read_order(root: Value) -> Order {
+  // No environment or layer is dropped, added or moved.
+  claim if succeeds {
+    root is :table(entries) and result.keys() == entries.keys() and every name, list in entries {
+      result.get(name) is some(files) and is_list_of(list, files)
+    }
+  }
+
   :table(entries) = root else panic("a document is a table")
   if entries.is_empty() { fail InvalidOrder { message: "has no environments" } }
 
@@ -18,6 +35,8 @@ pub fn read_order(root: Value) -> Order {
 }
 
 fn read_files(environment: Str, list: Value) -> List<Text> {
+  claim if succeeds { is_list_of(list, result) }
+
   not_a_list = InvalidOrder {
     message: "{environment} should be an array of one or more file names",
   }
@@ -26,7 +45,13 @@ fn read_files(environment: Str, list: Value) -> List<Text> {
   if items.is_empty() { fail not_a_list }
 
   var files = Set<Text>()
-  for item in items {
+  for at, item in items {
+    invariant files.size == at and every done in 0..at {
+      items[done] is :scalar(scalar)
+        and scalar.kind == :string
+        and scalar.text == files.keys()[done]
+    }
+
     :scalar(toml.Scalar { kind: :string, text: file }) = item else fail not_a_list
     if not is_plain_path(file) {
       fail InvalidOrder {

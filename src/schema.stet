@@ -12,7 +12,22 @@ const any_name = "*"
 
 pub data InvalidSchema { message: Text }
 
+// Says that the shape is the one that this part of the schema file spells out.
+spec fn spells(value: Value, shape: Shape) -> Bool {
+  match value {
+    :scalar(scalar) =>
+      shape is :scalar(kind) and scalar.kind == :string and scalar.text == kind.name
+    :array(items) =>
+      shape is :array(item_shape) and items.size == 1 and spells(items[0], item_shape)
+    :table(entries) => shape is :table(fields)
+      and (every name, _ in fields { entries.has(name) })
+      and every name, entry in entries { fields.get(name) is some(field) and spells(entry, field) }
+  }
+}
+
 pub fn read_shape(value: Value, place: Str = "") -> Shape {
+  claim if succeeds { spells(value, result) }
+
   match value {
     :scalar(scalar) if scalar.kind == :string and Kind.from_name(scalar.text) is some(kind) =>
       :scalar(kind)
