@@ -27,7 +27,7 @@ pub fn Folder.open(take path: Path, order_file: Source, schema_file: Source) -> 
   Folder { path, names, shape, order: files }
 }
 
-spec fn has_all_layers(environment: Environment, files: [Text], shape: Shape) -> Bool {
+pub spec fn has_all_layers(environment: Environment, files: [Text], shape: Shape) -> Bool {
   environment.layers.size == files.size and every at, layer in environment.layers {
     layer.file == files[at] and schema.fits(layer.document.root, shape)
   }

@@ -5,7 +5,7 @@ import cli
 import io
 import ./advice
 import ./edits
-import ./folder { Broken, Folder, Source }
+import ./folder { Broken, Folder, Source, has_all_layers }
 import ./question { BadQuestion, bad_question }
 import ./report
 import ./toml { Key }
@@ -45,6 +45,13 @@ fn find_environment(config: Folder, name: Str) -> Size {
 // Only this environment's files are read, so that a mistake in another's doesn't hold up the
 // answer.
 fn explain(config: Folder, name: Str, typed_key: Text?) -> Text {
+  // What's explained is the environment that was named, with all of its layers.
+  claim before report.explanation(environment, _, _) {
+    environment.name == name
+      and config.order.get(name) is some(listed)
+      and has_all_layers(environment, listed, config.shape)
+  }
+
   files = config.order.values()[find_environment(config, name)]
   key: Key = if typed_key is some(typed) { question.read_key(typed, config.shape) } else { [] }
   report.explanation(config.load(Map.of_pairs([(name, files)]))[0], key, config.order)
@@ -52,6 +59,23 @@ fn explain(config: Folder, name: Str, typed_key: Text?) -> Text {
 
 // Every environment is read, since an edit's effects can't be told while one of them is broken.
 fn suggest(config: Folder, name: Str, typed_key: Str, typed_value: Str) -> Text {
+  // The advice is for the environment that was named, and takes every other one into account.
+  claim before advice.advise(all, at, _) {
+    all.size == config.order.size
+      and all[at].name == name
+      and every i, entry in config.order.entry_list() {
+        all[i].name == entry.key and has_all_layers(all[i], entry.value, config.shape)
+      }
+  }
+
+  claim before report.suggestion(all, at, wanted, offered) {
+    last advice.advise(asked, asked_at, asked_for) returned some(given)
+      and identical(all, asked)
+      and at == asked_at
+      and identical(wanted, asked_for)
+      and identical(offered, given)
+  }
+
   // No edit is suggested that would keep its file from loading, or change another setting.
   claim before report.suggestion(all, at, wanted, offered) {
     edits.is_safe(
