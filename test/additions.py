@@ -12,7 +12,7 @@ import sys
 import tomllib
 from pathlib import Path
 
-from layouts import Layout, parse_addition
+from layouts import Layout, exact, parse_addition
 
 ROUNDS = int(sys.argv[1]) if len(sys.argv) > 1 else 120
 NAMES = ["a", "a", "b", "1", "a.b", "", "é😀", "]#{=", "\\u0061", "\"'\\", "\b\t\n\f\r"]
@@ -70,7 +70,7 @@ def check_round(rng):
     for name in key[:-1]:
         parent = parent.setdefault(name, {})
     parent[key[-1]] = value
-    assert tomllib.loads(layout.with_line(table, line)) == tree, (layout.text, answer)
+    assert exact(tomllib.loads(layout.with_line(table, line))) == exact(tree), (layout.text, answer)
 
     on_the_way = [place for place in layout.places if place == key[: len(place)]]
     assert table == max(on_the_way, key=len), (layout.text, answer)

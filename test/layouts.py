@@ -2,7 +2,6 @@
 
 The writer remembers where it put each header and brace, so it never has to find them again.
 """
-import json
 import re
 import tomllib
 
@@ -20,7 +19,7 @@ class Layout:
         rng.shuffle(sections)
         self.marked = top + "".join(sections)
         self.text = self.with_line((), None)
-        assert tomllib.loads(self.text) == tree, self.text
+        assert exact(tomllib.loads(self.text)) == exact(tree), self.text
 
     def with_line(self, table, line):
         """Returns the text, with the line at the table's place."""
@@ -72,7 +71,7 @@ class Layout:
             return "[\n" + self.lines(f"{item}," for item in items[:-1]) + self.lines(items[-1:]) + "]"
         if isinstance(value, str):
             return self.rng.choice(self.one_line_strings(value) + multiline_strings(value))
-        return json.dumps(value) if isinstance(value, (int, float)) else str(value)
+        return self.rng.choice(scalar_spellings(value))
 
     def key(self, key):
         names = []
@@ -94,6 +93,23 @@ class Layout:
 
     def lines(self, lines):
         return "".join(f"{self.gap()}{line}{self.rng.choice(COMMENTS)}\n" for line in lines)
+
+
+def exact(value):
+    """Returns a form in which nan equals itself, and 1 isn't 1.0 or true, nor one time zone another."""
+    if isinstance(value, dict):
+        return {name: exact(entry) for name, entry in value.items()}
+    return [exact(item) for item in value] if isinstance(value, list) else repr(value)
+
+
+def scalar_spellings(value):
+    if isinstance(value, bool):
+        return [str(value).lower()]
+    if isinstance(value, int):
+        return [str(value), f"{value:+_}"] + [hex(value)] * (value >= 0)
+    if isinstance(value, float):
+        return [repr(value), f"{value:+.17e}"]
+    return [str(value), value.isoformat().replace("+00:00", "Z")]
 
 
 def multiline_strings(text):

@@ -5,148 +5,104 @@ The model merges whole trees, and finds the best edit by trying it in every laye
 is then made as it's worded, and the program is asked again.
 """
 import copy
-import json
-import os
 import random
 import re
-import subprocess
+import sys
 import tomllib
 from pathlib import Path
 
-from layouts import Layout, parse_addition
+from folders import ENVIRONMENTS, Folder, answered, histories, leaves, put, read_value
+from layouts import Layout, exact, parse_addition, parse_key
 
-ROUNDS = 40
-FILES = ["a.toml", "b.toml", "c.toml", "d.toml"]
-ENVIRONMENTS = ["one", "two", "three", "four"]
-SCHEMA = {"n": "integer", "t": {"list": ["integer"], "u": {"n": "integer", "v": {"s": "string"}}}}
-CHOICES = {"n": [1, 2], "t.list": [[], [1], [1, 2]], "t.u.n": [1, 2, 3], "t.u.v.s": ["x", 'a "y"']}
-
-
-def put(tree, key, value):
-    *tables, name = key.split(".")
-    for table in tables:
-        tree = tree.setdefault(table, {})
-    tree[name] = value
-
-
-def leaves(tree, prefix=""):
-    for name, value in tree.items():
-        if isinstance(value, dict):
-            yield from leaves(value, f"{prefix}{name}.")
-        else:
-            yield prefix + name, value
-
-
-def save(rng, name, tree):
-    layout = Layout(rng, tree)
-    Path(name).write_text(layout.text)
-    return layout
-
-
-def merge_into(merged, tree, file):
-    for name, value in tree.items():
-        if isinstance(value, dict):
-            merge_into(merged.setdefault(name, {}), value, file)
-        else:
-            merged[name] = [(value, file)] + merged.get(name, [])
-
-
-def histories(trees, files):
-    """Maps each key to its (value, file) pairs, with the winner first."""
-    merged = {}
-    for file in files:
-        merge_into(merged, trees[file], file)
-    return dict(leaves(merged))
+ROUNDS = int(sys.argv[1]) if len(sys.argv) > 1 else 60
+UNSET = (None, None)
 
 
 def winners(trees, order, key):
-    return {name: histories(trees, files).get(key, [(None, None)])[0] for name, files in order.items()}
+    return {name: histories(trees, files).get(key, [UNSET])[0] for name, files in order.items()}
 
 
-def run(*arguments):
-    command = [os.environ["PROGRAM"], ".", *arguments]
-    return subprocess.run(command, check=True, stdout=subprocess.PIPE, text=True).stdout
-
-
-def parse_value(text):
-    return tomllib.loads(f"x = {text}")["x"]
-
-
-def explained(environment):
-    found = {}
-    for block in run("explain", environment).split("\n\n")[1:]:
-        if block != "No layer sets anything.\n":
-            key, value, file = re.match(r"(\S+) = (.*)\n  set by +(\S+)", block).groups()
-            pairs = [(value, file)] + re.findall(r"overrides +(.*) from (\S+)", block)
-            found[key] = [(parse_value(value), file) for value, file in pairs]
-    return found
-
-
-def follow(rng, instruction, tree, layout):
+def follow(folder, file, instruction):
     """Returns the file's text after the edit."""
-    if match := re.fullmatch(r"change (\S+) from (.*) to (.*)", instruction):
-        assert dict(leaves(tree))[match[1]] == parse_value(match[2])
-        put(tree, match[1], parse_value(match[3]))
-        return Layout(rng, tree).text
+    if match := re.fullmatch(r"change (.+) from (.*) to (.*)", instruction):
+        tree, key = copy.deepcopy(folder.trees[file]), parse_key(match[1])
+        assert exact(dict(leaves(tree))[key]) == read_value(match[2])
+        put(tree, key, tomllib.loads(f"x = {match[3]}")["x"])
+        return Layout(folder.rng, tree).text
 
-    return layout.with_line(*parse_addition(instruction))
+    return folder.layouts[file].with_line(*parse_addition(instruction))
+
+
+def read_names(text):
+    return [name.strip('"') for name in text.split(", ")] if text else []
 
 
 def listed_under(heading, answer):
+    """Lists the environments under a heading, each with the value and the file that it has now."""
     match = re.search(rf"^{heading}.*\n((?:  .*\n)+)", answer, re.MULTILINE)
-    lines = match[1].splitlines() if match else []
-    return {name for line in lines for name in line.strip().split(" (now ")[0].split(", ")}
+    lines = re.findall(r"  (.*?) \(now (?:unset|(.*) from (\S+))\)\n", match[1] if match else "")
+    return sorted(
+        (name, (read_value(value), file) if file else UNSET)
+        for names, value, file in lines
+        for name in read_names(names)
+    )
 
 
-def check_suggestion(rng, trees, layouts, order):
-    target, key = rng.choice(ENVIRONMENTS), rng.choice(list(CHOICES))
-    value = rng.choice(CHOICES[key])
-    answer = run("suggest", target, key, json.dumps(value))
-    before = winners(trees, order, key)
-    assert answer.startswith("No edit is needed") == (before[target][0] == value), answer
-    if before[target][0] == value:
+def working_layers(answer):
+    """Maps each other layer that's said to work to the environments that it changes and takes over."""
+    pattern = (
+        r"  (\S+) would work too(?:, and affect no other environment)?"
+        r"(?:, and change the value in (.*?))?(?:, and become the source in (.*))?\n"
+    )
+    return {file: tuple(map(read_names, lists)) for file, *lists in re.findall(pattern, answer)}
+
+
+def try_each_layer(folder, target, key, value):
+    """Maps each layer that gives the value to the environments that it changes and takes over."""
+    before, outcomes = winners(folder.trees, folder.order, key), {}
+    in_order = list(tomllib.loads(Path("order.toml").read_text()))
+    for file in folder.order[target]:
+        edited = copy.deepcopy(folder.trees)
+        put(edited[file], key, value)
+        after = winners(edited, folder.order, key)
+        if after[target][0] == exact(value):
+            affected = [name for name in in_order if name != target and after[name] != before[name]]
+            changed = [name for name in affected if after[name][0] != before[name][0]]
+            outcomes[file] = (changed, [name for name in affected if name not in changed])
+    return outcomes
+
+
+def check_suggestion(folder):
+    target, key, value = folder.draw_proposal()
+    answer = answered(folder.suggest(target, key, value))
+    before = winners(folder.trees, folder.order, key)
+    now, source = before[target]
+    assert answer.startswith("No edit is needed") == (now == exact(value)), answer
+    if now == exact(value):
+        assert answer.endswith(f" already, set by {source}.\n"), answer
         return
 
-    outcomes = {}
-    for file in order[target]:
-        edited = copy.deepcopy(trees)
-        put(edited[file], key, value)
-        after = winners(edited, order, key)
-        if after[target][0] == value:
-            affected = {name for name in order if name != target and after[name] != before[name]}
-            changed = {name for name in affected if after[name][0] != before[name][0]}
-            outcomes[file] = (changed, affected - changed)
-
+    outcomes = try_each_layer(folder, target, key, value)
     file, instruction = re.match(r".*, edit (\S+):\n  (.*)", answer).groups()
-    changed, taken_over = outcomes[file]
-    assert len(changed) == min(len(each) for each, _ in outcomes.values()), answer
-    assert listed_under("The value also changes", answer) == changed, answer
-    assert listed_under("The value stays the same", answer) == taken_over, answer
+    assert file == min(reversed(outcomes), key=lambda each: len(outcomes[each][0])), answer
+
+    changed, taken_over = outcomes.pop(file)
+    for heading, names in [("The value also changes", changed), ("The value stays the same", taken_over)]:
+        assert listed_under(heading, answer) == sorted((name, before[name]) for name in names), answer
     assert ("No other environment is affected" in answer) == (not changed and not taken_over), answer
-    assert set(re.findall(r"(\S+) would work too", answer)) == outcomes.keys() - {file}, answer
+    assert working_layers(answer) == outcomes, answer
+    hidden = {each: source for each in folder.order[target] if each != file and each not in outcomes}
+    assert dict(re.findall(r"(\S+) would be overridden by (\S+)", answer)) == hidden, answer
 
-    Path(file).write_text(follow(rng, instruction, trees[file], layouts[file]))
-    put(trees[file], key, value)
-    assert tomllib.loads(Path(file).read_text()) == trees[file], answer
-    assert explained(target)[key][0] == (value, file), answer
-
-
-def check_round(rng):
-    order = {name: rng.sample(FILES, rng.randint(1, 4)) for name in ENVIRONMENTS}
-    trees = {file: {} for file in FILES}
-    for tree in trees.values():
-        for key, values in CHOICES.items():
-            if rng.random() < 0.4:
-                put(tree, key, rng.choice(values))
-    layouts = {file: save(rng, file, tree) for file, tree in trees.items()}
-    save(rng, "order.toml", order)
-    save(rng, "schema.toml", SCHEMA)
-
-    check_suggestion(rng, trees, layouts, order)
-    environment = rng.choice(ENVIRONMENTS)
-    assert explained(environment) == histories(trees, order[environment])
+    text = follow(folder, file, instruction)
+    Path(file).write_bytes(text.encode())
+    put(folder.trees[file], key, value)
+    assert exact(tomllib.loads(text)) == exact(folder.trees[file]), answer
+    folder.expect_explained(target, ())
 
 
 for seed in range(ROUNDS):
     print("seed", seed, flush=True)
-    check_round(random.Random(seed))
+    folder = Folder(random.Random(seed))
+    check_suggestion(folder)
+    folder.expect_explained(folder.rng.choice(ENVIRONMENTS), folder.draw_prefix())
