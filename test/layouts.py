@@ -42,7 +42,7 @@ class Layout:
             styles = ["value"]
             if isinstance(value, dict):
                 styles += ["dotted"] * (2 if value else 0) + ["header"] * (sections is not None)
-            elif isinstance(value, list) and value and isinstance(value[0], dict):
+            elif isinstance(value, list) and value and all(isinstance(item, dict) for item in value):
                 styles += ["headers"] * (sections is not None)
 
             match self.rng.choice(styles):
