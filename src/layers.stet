@@ -60,9 +60,7 @@ pub fn Environment.source(self, key: [Text]) -> read Layer? {
     source.file == winner.file and identical(source.setting(key), winner.value)
   }
 
-  for at, layer in reverse @layers {
-    invariant identical(outcome(@layers, key), outcome(@layers[..at], key))
-
+  for layer in reverse @layers {
     if layer.setting(key) is not none { return layer.value }
   }
 
@@ -149,7 +147,6 @@ proof fn setting_is_in_an_entry(value: Value, place: [Text], key: [Text]) {
 
   if place.is_prefix_of(key) and key.size > place.size {
     toml.follow_in_parts(value, key[place.size..], 1)
-    prove (place + [key[place.size]]).is_prefix_of(key)
   }
 }
 

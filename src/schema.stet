@@ -120,8 +120,8 @@ pub proof fn layers_never_clash(one: Value, another: Value, shape: Shape, key: [
 
   claim if value_at(one, key) is some(:table(_)) { setting_at(another, key) is none }
 
-  part_fits(one, shape, key)
-  part_fits(another, shape, key)
+  part_fits(one, shape, key)      // So the schema has a table at this key,
+  part_fits(another, shape, key)  // and whatever the other layer has there is a table too.
 }
 
 // Describes each part of `value` that has the wrong type, or a name that the schema doesn't allow.
