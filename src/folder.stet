@@ -33,6 +33,12 @@ pub spec fn has_all_layers(environment: Environment, files: [Text], shape: Shape
   }
 }
 
+spec fn share_files(one: Environment, another: Environment) -> Bool {
+  every ours in one.layers {
+    every theirs in another.layers { ours.file != theirs.file or identical(ours, theirs) }
+  }
+}
+
 // Loads the environments in `wanted`, or fails with the problems of all of their files.
 pub fn Folder.load(self, wanted: Order) -> List<Environment> {
   // No layer is dropped or moved, and each one fits the schema.
@@ -42,11 +48,23 @@ pub fn Folder.load(self, wanted: Order) -> List<Environment> {
     }
   }
 
+  // Environments that share a file see the same contents, so an edit to it means the same in each.
+  claim if succeeds {
+    every one in result {
+      every another in result { share_files(one, another) }
+    }
+  }
+
   var files = Set<Text>()
   for _, list in wanted { files.extend(list) }
 
   var loaded = Map<Text, Frozen<Layer>>(), names = copy @names, problems = List<Text>()
   for file in files {
+    // This makes the proof much quicker.
+    invariant every name, layer in loaded {
+      layer.file == name and schema.fits(layer.document.root, @shape)
+    }
+
     layer = @read_layer(file, edit names) catch e {
       problems.append(e.problems)
       continue
