@@ -5,8 +5,9 @@ None.
 
 ## Rules that must always hold
 1. The file that's named as a setting's source is the one whose value won, however deep the setting is.
-2. I see every value that was overridden, in order, and none that wasn't.
-3. If I put the suggested text, exactly as it's given, where I'm told, the file still parses, my
+2. I see every setting that I asked about, once. For each, I see every value that was overridden, in
+   order, and none that wasn't.
+3. If I put the suggested text, exactly as it's given, where I'm told, the file still loads, my
    environment gets the value that I asked for, and no other setting changes.
 4. No other environment changes unless I was told beforehand, and no other layer would change fewer.
 5. A broken or missing file, a wrong type or a misspelled key is an error. It never quietly lets a
@@ -24,6 +25,8 @@ None.
   string is never a header.
 - `suggest` refuses, with exit code 1, if the edit might take the file over the limits on size.
   If that's true of one of the other layers, it says so, and not that the layer would work too.
+- `explain` sorts settings by their names' bytes, a name at a time.
+- A file that starts with a byte-order mark is refused, as tomllib refuses it.
 - No setting is required. Asking about one that no layer sets isn't an error.
 - Types aren't converted, so `1` isn't a float. "datetime" may have an offset or not.
 - Values are shown in one spelling, so `0x10` is shown as `16`, and equals it. The same moment in two

@@ -75,24 +75,49 @@ Parsing it may take 30 seconds and 1 GiB. A file at those limits on size takes a
 
 ## What's proved
 
-These hold for any parsed files. They rely on looking a key up in one file's nested tables, and on
-comparing two values, which are only tested.
+These hold for any files. They start from the values that tomllib found in each, and only the second
+says anything about the text of an answer.
 
-- A setting's source is the highest layer that sets it, and the value is that layer's. Its history
-  has every other layer's value, in order, and nothing else.
-- Setting the value in the suggested file gives that value to the environment you asked about.
-  Every other environment whose value or source would change is listed, and no other layer that
-  works would change the value in fewer.
-- An environment that loads has every file that its order lists, in that order, and all of their
-  names and types fit the schema. The types are checked on every run.
-- Whatever Python returns, a document that's accepted is within the limits on depth and on the number
-  of values. That's checked on every parse.
+- **Sources.** A setting's source is the highest layer that sets it, and the value is that layer's.
+  Its history has every other layer's value, in order, and nothing else. Looking up a key finds just
+  what its names lead to, at any depth. Two layers that fit the schema never have a table and a
+  setting at the same key, so neither can wipe out a part of the other.
+- **Listings.** The explanation of a table, or of everything, has one paragraph for each setting that
+  any layer sets in it, and no others. Each begins with its key, and the value and the file that won.
+- **Edits.** Setting the value in the suggested file gives that value to the environment you asked
+  about. Every other environment in the order whose value or source would change is listed, and no
+  other layer that works would change the value in fewer. Two values count as the same just when
+  their types and all of their parts are, with an array's items in the same order.
+- **The edited file.** Once the suggested file has the value, it still fits the schema, none of its
+  other settings has changed, and it's within the limits on values, depth and keys. It's within
+  1 MiB too, if its text grew by at most the whole `key = value` and 13 bytes.
+- **Loading.** The order has just the environments and files that its file lists, and the schema has
+  just the names and types that its file gives. `explain` and `suggest` answer for the environment that
+  you named, and only if it has every file that its order lists, in that order, and all of them fit
+  the schema. The types are checked on every run.
+- **Limits.** Whatever Python returns, a document that's accepted is within the limits on bytes,
+  values, depth and keys. That's checked on every parse.
 
 ## What's only tested
 
-The Python code; reading the files, the order, the schema and your question; the other limits;
-refusing a file that has two names; listing a table's settings; finding where in the file a new line
-goes; and the wording of the answers. test/model.py compares the built program with a separate model
-on random folders, and makes each edit that it suggests. test/additions.py puts each suggested line
-into the text of a file with a random layout, and checks that it still parses and that only that
-setting has changed. test/large.py runs the largest files, and hostile ones.
+- The Python code, and building a file's tables from its answer. That includes the one spelling of
+  each value, and the limits on time and memory.
+- Reading the right file for each name, refusing a file that has two names, reading your question, and
+  printing the answer.
+- That sound files and questions are accepted. The proofs would allow refusing them.
+- Everything about the text of an edit: how a key or a value is written, where a new line goes, that
+  the file then parses to the values that the proofs expect, and that the line is no longer than they
+  allow.
+- The rest of the answers' text, such as the lines for overridden values, affected environments and
+  other layers. Also that listings are sorted, and which layer gets a tie.
+
+Beside the tests in src/, these run the built program:
+
+- test/model.py compares it with a separate model on random folders, which have every type, names
+  that need quotes, and `"*"` in their schemas. It makes each edit that's suggested.
+- test/faults.py breaks, removes, mistypes or misspells layers of such folders, and checks that just
+  the answers that depend on them are refused.
+- test/additions.py puts each suggested line into the text of a file with a random layout, and checks
+  that it still parses and that only that setting has changed.
+- test/edges.py makes the largest edit that's allowed at each limit, and loads the file again.
+- test/large.py runs the largest files, and hostile ones, and test/run.sh tries links and pipes.
