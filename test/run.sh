@@ -28,9 +28,13 @@ expect 0 'no problems' c check
 
 ln -sf a.toml c/b.toml
 expect 1 'b.toml: is the same file as a.toml' c check
+expect 1 'b.toml: is the same file as a.toml' c explain one
+expect 1 'a.toml: is the same file as b.toml' c explain two
 
 ln -f c/a.toml c/b.toml
 expect 1 'b.toml: is the same file as a.toml' c check
+expect 1 'b.toml: is the same file as a.toml' c explain one
+expect 1 'a.toml: is the same file as b.toml' c explain two
 
 ln -sf ../outside.toml c/b.toml
 expect 1 "b.toml: can't be read" c check
