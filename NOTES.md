@@ -36,3 +36,5 @@ None.
 - An environment lists at least one file, and none twice.
 - A layer is a regular file in the folder or below it. A link to it can't lead out of the folder.
 - Two names for one file, by a symbolic or hard link, are refused, since an edit would reach both.
+  `explain` refuses if either name is one of its own layers. If it can't follow another environment's
+  name, as when that leads out of the folder, it answers, and warns on standard error.

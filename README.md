@@ -119,5 +119,7 @@ Beside the tests in src/, these run the built program:
   the answers that depend on them are refused.
 - test/additions.py puts each suggested line into the text of a file with a random layout, and checks
   that it still parses and that only that setting has changed.
+- test/links.py links the files of random folders together, edits the one that an answer names, and
+  checks that the answer told of every environment that the edit reached.
 - test/edges.py makes the largest edit that's allowed at each limit, and loads the file again.
 - test/large.py runs the largest files, and hostile ones, and test/run.sh tries links and pipes.

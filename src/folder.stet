@@ -13,8 +13,11 @@ pub data Broken { problems: List<Text> }
 // `name` is what messages call the file.
 pub data Source { name: Text, path: Path }
 
-// Remembers the name under which each file was read, by its device and inode.
-type Names = Map<(Int, Int), Text>
+// A file's device and inode, which are the same under all of its names.
+type Identity = (Int, Int)
+
+// Remembers the name under which each file was found.
+type Names = Map<Identity, Text>
 
 pub type Folder { path: Path, names: Names, pub readonly shape: Shape, pub readonly order: Order }
 
@@ -55,11 +58,8 @@ pub fn Folder.load(self, wanted: Order) -> List<Environment> {
     }
   }
 
-  var files = Set<Text>()
-  for _, list in wanted { files.extend(list) }
-
   var loaded = Map<Text, Frozen<Layer>>(), names = copy @names, problems = List<Text>()
-  for file in files {
+  for file in files_in(wanted) {
     // This makes the proof much quicker.
     invariant every name, layer in loaded {
       layer.file == name and schema.fits(layer.document.root, @shape)
@@ -78,13 +78,49 @@ pub fn Folder.load(self, wanted: Order) -> List<Environment> {
   wanted.map((name, list) => Environment { name, layers: list.map(file => loaded[file]) })
 }
 
+fn files_in(environments: Order) -> Set<Text> {
+  var files = Set<Text>()
+  for _, list in environments { files.extend(list) }
+  files
+}
+
+// Fails if the rest of the order has another name for one of `files`, which `load` only notices if
+// it reads both. This reads none. Returns a warning for each name that it couldn't follow.
+pub fn Folder.refuse_other_names(self, files: [Text]) -> List<Text> {
+  ours = Set.of(files)
+  var all = copy ours
+  all.add_all(files_in(@order))  // Ours come first, so they're known before the others are tried.
+
+  var names: Names = Map(), problems = List<Text>(), warnings = List<Text>()
+  for file in all {
+    found = io.stat(@path_of(file)) catch io.Error(e) {
+      warnings.push("{file}: can't tell if it's another name for one of these layers: {e.reason}")
+      continue
+    }
+
+    stat = found else continue
+    if ours.has(file) {
+      names[identity(stat)] = file
+    } else if names.get(identity(stat)) is some(first) {
+      problems.append(second_name(file, first).problems)
+    }
+  }
+
+  if not problems.is_empty() { fail Broken { problems } }
+
+  warnings
+}
+
+fn Folder.path_of(self, file: Str) -> Path {
+  @path.inside(file) else fail broken(file, "isn't a path inside the folder")
+}
+
 fn Folder.read_layer(self, file: Str, edit names: Names) -> Layer {
   claim if succeeds {
     result.file == file and schema.fits(result.document.root, @shape)
   }
 
-  path = @path.inside(file) else fail broken(file, "isn't a path inside the folder")
-  document = read_document(Source { name: file, path }, edit names)
+  document = read_document(Source { name: file, path: @path_of(file) }, edit names)
   mismatches = schema.mismatches(document.root, @shape)
   if not mismatches.is_empty() {
     fail Broken { problems: mismatches.map(mismatch => "{file}: {mismatch}") }
@@ -110,14 +146,17 @@ fn read_text(source: Source, edit names: Names) -> Text {
   // A named pipe would keep the read waiting.
   if stat.kind != :file { fail io.error(source.path, :not_file) }
 
-  // If a link gave a file two names, an edit under one would reach the other's environments unseen.
-  identity = (stat.device, stat.inode)
-  if names.get(identity) is some(other) {
-    fail broken(source.name, "is the same file as {other}, and a file can have only one name here")
-  }
+  if names.get(identity(stat)) is some(first) { fail second_name(source.name, first) }
 
-  names[identity] = source.name
+  names[identity(stat)] = source.name
   io.read_text(source.path, max_bytes: documents.max_bytes)
+}
+
+fn identity(stat: io.Stat) -> Identity { (stat.device, stat.inode) }
+
+// If a link gave a file two names, an edit under one would reach the other's environments unseen.
+fn second_name(file: Str, first: Str) -> Broken {
+  broken(file, "is the same file as {first}, and a file can have only one name here")
 }
 
 fn broken(file: Str, message: Str) -> Broken { Broken { problems: ["{file}: {message}"] } }

@@ -54,7 +54,11 @@ fn explain(config: Folder, name: Str, typed_key: Text?) -> Text {
 
   files = config.order.values()[find_environment(config, name)]
   key: Key = if typed_key is some(typed) { question.read_key(typed, config.shape) } else { [] }
-  report.explanation(config.load(Map.of_pairs([(name, files)]))[0], key, config.order)
+  loaded = config.load(Map.of_pairs([(name, files)]))[0]
+
+  // The answer counts the environments that use a file by its name, so it mustn't have another.
+  for warning in config.refuse_other_names(files) { io.print_error("whoset: {warning}") }
+  report.explanation(loaded, key, config.order)
 }
 
 // Every environment is read, since an edit's effects can't be told while one of them is broken.
