@@ -17,7 +17,12 @@ pub fn read_key(typed: Str, shape: Shape) -> Key {
   not_a_key = bad_question("{toml.quoted(typed)} isn't a key, such as http.timeout")
   line = "{exact_text(typed)} = {marker.written()}"
   document = documents.parse(line) catch e {
-    fail if e is :not_toml(_) { not_a_key } else { bad_question("the key {e.message()}") }
+    fail match e {
+      :not_toml(_) => not_a_key
+      :key_too_long =>
+        bad_question("the key has more than {documents.max_key_bytes.with_commas()} bytes")
+      else => bad_question("the key {e.message()}")
+    }
   }
 
   (key, value) = only_setting(document.root) else fail not_a_key

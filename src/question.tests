@@ -54,7 +54,7 @@ test "a value is held to the limits where it would be, below its key" {
   name = "n".repeat(994)
   expect proposed("labels.{name}", "x") == `"x"`
   expect proposed("labels.{name}n", "x") fails BadQuestion {
-    problems: ["the key has a key of more than 1,000 bytes"],
+    problems: ["the key has more than 1,000 bytes"],
   }
 
   shape = shape_of("'*'.'*' = [\{ '*' = 'integer' }]")
