@@ -75,8 +75,8 @@ Parsing it may take 30 seconds and 1 GiB. A file at those limits on size takes a
 
 ## What's proved
 
-These hold for any files. They start from the values that tomllib found in each, and only the second
-says anything about the text of an answer.
+These hold for any files. They start from the values that tomllib found in each, and take different
+names to be different files. Only the second says anything about the text of an answer.
 
 - **Sources.** A setting's source is the highest layer that sets it, and the value is that layer's.
   Its history has every other layer's value, in order, and nothing else. Looking up a key finds just
@@ -95,8 +95,9 @@ says anything about the text of an answer.
   just the names and types that its file gives. `explain` and `suggest` answer for the environment that
   you named, and only if it has every file that its order lists, in that order, and all of them fit
   the schema. The types are checked on every run.
-- **Limits.** Whatever Python returns, a document that's accepted is within the limits on bytes,
-  values, depth and keys. That's checked on every parse.
+- **Limits.** A file that's accepted has at most 1 MiB of text. Whatever Python returns for it is
+  within the limits on values, depth and keys, though one value may be of any length. That's checked
+  on every parse.
 
 ## What's only tested
 
