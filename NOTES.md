@@ -1,7 +1,17 @@
 # Notes
 
 ## Open questions
-None.
+1. **Should `suggest` say how to change an array that's written as `[[servers]]` sections?** It says
+   `change servers from [{ port = 2 }] to []`, the form that you asked to keep, but that file has no
+   `servers = …` line. Deleting the sections lets a lower layer win, and putting `servers = []` in
+   their place can land it in the table above, which falls short of rule 3. It could say to remove
+   the sections, and where to add the line.
+2. **Should `suggest` fall back on another layer when the best one is full?** It refuses, even if the
+   edit would shrink the file. Another layer might change more environments.
+3. **Should the length of what Python returns have a limit too?** The 1 MiB is of a file's text, so
+   rule 6 doesn't cover a huge string from a faulty parser. No file makes tomllib return one.
+4. **Should a long list of problems be cut short?** Each is printed. A file made to have 99,000 wrong
+   values under one long key gives 600 MB of them, and takes 2.4 GB of memory.
 
 ## Rules that must always hold
 1. The file that's named as a setting's source is the one whose value won, however deep the setting is.
