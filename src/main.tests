@@ -315,6 +315,126 @@ test "suggest shows the rule for arrays" with scenarios {
   })
 }
 
+const servers_schema = """
+  motd = "string"
+  servers = [\{ port = "integer", tls = \{ cert = "string" }, routes = [\{ path = "string" }] }]
+  servers_old = [\{ port = "integer" }]
+  [http]
+  timeout = "integer"
+  retry.limit = "integer"
+  servers = [\{ port = "integer" }]
+  """
+
+// Writes a folder whose one environment, prod, has these layers.
+fn write_prod(files: [(Str, Str)]) {
+  write_file("c/order.toml", "prod = [{files.map(((file, _)) => "'{file}'").join(", ")}]")
+  write_file("c/schema.toml", servers_schema)
+  for (file, source) in files { write_file("c/{file}", source) }
+}
+
+const base_servers = ("base.toml", "[[servers]]\nport = 1\n")
+
+test "an array's section is removed, and the new array is added" with scenarios {
+  with_tool(() => {
+    write_prod([base_servers, ("app.toml", "[http]\ntimeout = 3\n\n[[servers]]\nport = 2\n")])
+    expect run_command("c suggest prod servers []") == answered("""
+      To get servers = [] in prod, edit app.toml:
+        remove the section [[servers]] at line 4
+        at the top of the file, add servers = []
+        (arrays are replaced whole, so no items come from lower layers)
+
+      No other environment is affected.
+
+      The other layers:
+        base.toml would be overridden by app.toml
+      """)
+  })
+}
+
+test "the sections inside an array's items are removed too, and no others" with scenarios {
+  with_tool(() => {
+    source = """
+      [[servers]]
+      port = 1
+      [http]
+      timeout = 3
+      [servers.tls]
+      cert = "a.pem"
+      [[servers_old]]
+      port = 7
+      [[servers]]
+      port = 2
+      [[servers.routes]]
+      path = "/"
+      [[http.servers]]
+      port = 8
+      """
+    write_prod([("app.toml", source)])
+    expect run_command("c suggest prod servers [\{port=9}]") == answered("""
+      To get servers = [\{ port = 9 }] in prod, edit app.toml:
+        remove the section [[servers]] at line 1
+        remove the section [servers.tls] at line 5
+        remove the section [[servers]] at line 9
+        remove the section [[servers.routes]] at line 11
+        at the top of the file, add servers = [\{ port = 9 }]
+        (arrays are replaced whole, so no items come from lower layers)
+
+      No other environment is affected.
+      """)
+  })
+}
+
+test "a section's header is named in one spelling, and CRLF is one line end" with scenarios {
+  with_tool(() => {
+    source = "# upstreams\r\n\r\n  [[ \"http\" . 'servers' ]]  # first\r\nport = 1\r\n"
+      + "\r\n[http]\r\ntimeout = 3\r\n"
+    write_prod([("app.toml", source)])
+    expect run_command("c suggest prod http.servers [\{port=1},\{port=2}]") == answered("""
+      To get http.servers = [\{ port = 1 }, \{ port = 2 }] in prod, edit app.toml:
+        remove the section [[http.servers]] at line 3
+        in the table http, add servers = [\{ port = 1 }, \{ port = 2 }]
+        (arrays are replaced whole, so no items come from lower layers)
+
+      No other environment is affected.
+      """)
+  })
+}
+
+test "text in a comment or a string isn't a section, but its lines count" with scenarios {
+  with_tool(() => {
+    source = "# [[http.servers]]\nmotd = \"\"\"\n[http]\n[[http.servers]]\n\"\"\"\n"
+      + "[http.retry]\nlimit = 3\n[[http.servers]]\nport = 1"
+    write_prod([("app.toml", source)])
+    write_file("c/order.toml", "prod = ['app.toml']\ncanary = ['app.toml']")
+    expect run_command("c suggest prod http.servers []") == answered("""
+      To get http.servers = [] in prod, edit app.toml:
+        remove the section [[http.servers]] at line 8
+        at the top of the file, add http.servers = []
+        (arrays are replaced whole, so no items come from lower layers)
+
+      The value also changes in:
+        canary (now [\{ port = 1 }] from app.toml)
+      """)
+  })
+}
+
+test "an array that's written after an equals sign is changed there" with scenarios {
+  with_tool(() => {
+    source = "servers = [\{ port = 2 }]\n\n[[http.servers]]\nport = 8\n"
+    write_prod([base_servers, ("app.toml", source)])
+    expect run_command("c suggest prod servers []") == answered("""
+      To get servers = [] in prod, edit app.toml:
+        change servers from [\{ port = 2 }] to []
+        (arrays are replaced whole, so no items come from lower layers)
+
+      No other environment is affected.
+
+      The other layers:
+        base.toml would be overridden by app.toml
+      """)
+  })
+}
+
 test "suggest refuses a wrong type, or to guess about a broken environment" with scenarios {
   with_tool(() => {
     expect run_command("c suggest dev http.timeout true")
