@@ -12,11 +12,10 @@ import sys
 import tomllib
 from pathlib import Path
 
-from layouts import Layout, exact, parse_addition
+from layouts import Layout, draw_text, exact, instructions_in, parse_addition
 
 ROUNDS = int(sys.argv[1]) if len(sys.argv) > 1 else 120
 NAMES = ["a", "a", "b", "1", "a.b", "", "é😀", "]#{=", "\\u0061", "\"'\\", "\b\t\n\f\r"]
-FRAGMENTS = ["\n[a]\n", "\n[a.b]\n", "\nb = {}\n", '"', '"""', "'", "''", "\\", "#", "}", ",", "]"]
 
 # Each type in the schema, and how to draw one of its values.
 SETTINGS = [
@@ -28,10 +27,6 @@ SETTINGS = [
     ([["string"]], lambda rng: [[rng.choice(["a", "b", draw_text(rng)])] for _ in range(rng.randrange(3))]),
     ([{"a": {"b": "string"}}], lambda rng: [{"a": {"b": draw_text(rng)}} for _ in range(rng.randrange(3))]),
 ]
-
-
-def draw_text(rng):
-    return "".join(rng.choices(FRAGMENTS, k=rng.randrange(5)))
 
 
 def draw_table(rng, key, unset):
@@ -63,14 +58,15 @@ def check_round(rng):
     typed_key = ".".join(json.dumps(name, ensure_ascii=False) for name in key)
     command = [os.environ["PROGRAM"], ".", "suggest", "--", "prod", typed_key, layout.value(value, None)]
     answer = subprocess.run(command, check=True, stdout=subprocess.PIPE, encoding="utf-8").stdout
-    table, line = parse_addition(answer.split("\n")[1].strip())
+    [instruction] = instructions_in(answer)
+    table, _ = parse_addition(instruction)
 
     # The file still parses, the setting has the value, and nothing else has changed.
     parent = tree
     for name in key[:-1]:
         parent = parent.setdefault(name, {})
     parent[key[-1]] = value
-    assert exact(tomllib.loads(layout.with_line(table, line))) == exact(tree), (layout.text, answer)
+    assert exact(tomllib.loads(layout.edited([instruction]))) == exact(tree), (layout.text, answer)
 
     on_the_way = [place for place in layout.places if place == key[: len(place)]]
     assert table == max(on_the_way, key=len), (layout.text, answer)

@@ -10,7 +10,7 @@ import subprocess
 import tomllib
 from pathlib import Path
 
-from layouts import Layout, exact
+from layouts import Layout, exact, read_value
 
 FILES = ["a.toml", "b.toml", "c.toml", "sub/a.toml"]
 ENVIRONMENTS = ["one", "two", "three", "eu west"]
@@ -171,10 +171,6 @@ def run(*arguments):
 def answered(result):
     assert (result.returncode, result.stderr) == (0, ""), result
     return result.stdout
-
-
-def read_value(text):
-    return exact(tomllib.loads(f"x = {text}")["x"])
 
 
 def read_paragraph(paragraph):

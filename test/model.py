@@ -2,7 +2,7 @@
 """Compares the built program with a plain model of the spec, on random folders.
 
 The model merges whole trees, and finds the best edit by trying it in every layer. Each suggested edit
-is then made as it's worded, and the program is asked again.
+is then made to the file's text, as it's worded, and the program is asked again.
 """
 import copy
 import random
@@ -11,8 +11,8 @@ import sys
 import tomllib
 from pathlib import Path
 
-from folders import ENVIRONMENTS, Folder, answered, histories, leaves, put, read_value
-from layouts import Layout, exact, parse_addition, parse_key
+from folders import ENVIRONMENTS, Folder, answered, histories, put
+from layouts import exact, instructions_in, read_value
 
 ROUNDS = int(sys.argv[1]) if len(sys.argv) > 1 else 60
 UNSET = (None, None)
@@ -20,17 +20,6 @@ UNSET = (None, None)
 
 def winners(trees, order, key):
     return {name: histories(trees, files).get(key, [UNSET])[0] for name, files in order.items()}
-
-
-def follow(folder, file, instruction):
-    """Returns the file's text after the edit."""
-    if match := re.fullmatch(r"change (.+) from (.*) to (.*)", instruction):
-        tree, key = copy.deepcopy(folder.trees[file]), parse_key(match[1])
-        assert exact(dict(leaves(tree))[key]) == read_value(match[2])
-        put(tree, key, tomllib.loads(f"x = {match[3]}")["x"])
-        return Layout(folder.rng, tree).text
-
-    return folder.layouts[file].with_line(*parse_addition(instruction))
 
 
 def read_names(text):
@@ -83,7 +72,7 @@ def check_suggestion(folder):
         return
 
     outcomes = try_each_layer(folder, target, key, value)
-    file, instruction = re.match(r".*, edit (\S+):\n  (.*)", answer).groups()
+    file = re.match(r".*, edit (\S+):\n", answer)[1]
     assert file == min(reversed(outcomes), key=lambda each: len(outcomes[each][0])), answer
 
     changed, taken_over = outcomes.pop(file)
@@ -94,7 +83,7 @@ def check_suggestion(folder):
     hidden = {each: source for each in folder.order[target] if each != file and each not in outcomes}
     assert dict(re.findall(r"(\S+) would be overridden by (\S+)", answer)) == hidden, answer
 
-    text = follow(folder, file, instruction)
+    text = folder.layouts[file].edited(instructions_in(answer))
     Path(file).write_bytes(text.encode())
     put(folder.trees[file], key, value)
     assert exact(tomllib.loads(text)) == exact(folder.trees[file]), answer
