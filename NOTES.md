@@ -1,24 +1,18 @@
 # Notes
 
 ## Open questions
-1. **Should `suggest` say how to change an array that's written as `[[servers]]` sections?** It says
-   `change servers from [{ port = 2 }] to []`, the form that you asked to keep, but that file has no
-   `servers = …` line. Deleting the sections lets a lower layer win, and putting `servers = []` in
-   their place can land it in the table above, which falls short of rule 3. It could say to remove
-   the sections, and where to add the line.
-2. **Should `suggest` fall back on another layer when the best one is full?** It refuses, even if the
-   edit would shrink the file. Another layer might change more environments.
-3. **Should the length of what Python returns have a limit too?** The 1 MiB is of a file's text, so
+1. **Should the length of what Python returns have a limit too?** The 1 MiB is of a file's text, so
    rule 6 doesn't cover a huge string from a faulty parser. No file makes tomllib return one.
-4. **Should a long list of problems be cut short?** Each is printed. A file made to have 99,000 wrong
+2. **Should a long list of problems be cut short?** Each is printed. A file made to have 99,000 wrong
    values under one long key gives 600 MB of them, and takes 2.4 GB of memory.
 
 ## Rules that must always hold
 1. The file that's named as a setting's source is the one whose value won, however deep the setting is.
 2. I see every setting that I asked about, once. For each, I see every value that was overridden, in
    order, and none that wasn't.
-3. If I put the suggested text, exactly as it's given, where I'm told, the file still loads, my
-   environment gets the value that I asked for, and no other setting changes.
+3. If I remove any sections that I'm told to, and put the suggested text, exactly as it's given, where
+   I'm told, the file still loads, my environment gets the value that I asked for from that file, and
+   no other setting changes.
 4. No other environment changes unless I was told beforehand, and no other layer would change fewer.
 5. A broken or missing file, a wrong type or a misspelled key is an error. It never quietly lets a
    lower layer win.
@@ -33,8 +27,8 @@
 - `suggest` never proposes a new file or a change to the order, and sets one setting, not a table.
 - A header counts as a place for a new setting however it's spaced or quoted. Text in a comment or a
   string is never a header.
-- `suggest` refuses, with exit code 1, if the edit might take the file over the limits on size.
-  If that's true of one of the other layers, it says so, and not that the layer would work too.
+- If the edit might take one of the other layers over the limits on size, `suggest` says so, and not
+  that the layer would work too.
 - `explain` sorts settings by their names' bytes, a name at a time.
 - A file that starts with a byte-order mark is refused, as tomllib refuses it.
 - No setting is required. Asking about one that no layer sets isn't an error.

@@ -47,6 +47,21 @@ If the file to edit doesn't have the setting yet, `suggest` says what to add, an
 The table that's named is the deepest one on the way to the setting that has its own header or braces
 in that file. One that's only made by a dotted key, or implied by a longer header, is never named.
 
+## Replacing an array's sections
+
+If the file writes an array as `[[servers]]` sections, there's no one line to change, so `suggest` says:
+
+```text
+remove the section [[servers]] at line 4
+remove the section [servers.tls] at line 9
+at the top of the file, add servers = []
+```
+
+A section runs from its header's line up to the next header's line, or to the end of the file. Text in
+a comment or a string is never a header. Lines are counted from 1, before any edit, so it's easiest to
+remove the last section first. Then add the line as above, even if the array is empty, or a lower
+layer will win.
+
 ## The folder
 
 **order.toml** lists each environment's files, lowest first. **schema.toml** looks like the files that
@@ -72,6 +87,11 @@ even in a layer that's overridden.
 
 A file may have 1 MiB, 100,000 values, 32 levels of nesting, and 1,000 bytes in the names of one key.
 Parsing it may take 30 seconds and 1 GiB. A file at those limits on size takes about a second.
+
+`suggest` refuses, with exit code 1, if the best layer may be too full, and doesn't fall back on
+another. That file needs room within its 1 MiB for the whole `key = value` and 13 more bytes, and within
+its 100,000 values for the new ones and for each table in the key. What the edit would remove isn't
+taken off, so even one that would shrink a full file is refused.
 
 ## What's proved
 
@@ -115,11 +135,12 @@ names to be different files. Only the second says anything about the text of an 
 Beside the tests in src/, these run the built program:
 
 - test/model.py compares it with a separate model on random folders, which have every type, names
-  that need quotes, and `"*"` in their schemas. It makes each edit that's suggested.
+  that need quotes, and `"*"` in their schemas. It makes each suggested edit to the file's text.
 - test/faults.py breaks, removes, mistypes or misspells layers of such folders, and checks that just
   the answers that depend on them are refused.
 - test/additions.py puts each suggested line into the text of a file with a random layout, and checks
   that it still parses and that only that setting has changed.
+- test/replacements.py does the same for an array of tables, in brackets or in sections.
 - test/links.py links the files of random folders together, edits the one that an answer names, and
   checks that the answer told of every environment that the edit reached.
 - test/edges.py makes the largest edit that's allowed at each limit, and loads the file again.

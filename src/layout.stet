@@ -1,36 +1,64 @@
-// Finds where a new setting can be written in a file. That depends on how its tables were written,
-// which tomllib doesn't report, so this goes through the text. tomllib has accepted that text, so
-// nothing here checks it again, and its nesting is within the limit.
-import scan { Scanner }
+// Finds where a setting is written in a file, or can be. That depends on how its tables were
+// written, which tomllib doesn't report, so this goes through the text. tomllib has accepted that
+// text, so nothing here checks it again, and its nesting is within the limit.
+import scan { LineIndex, Scanner }
 import ./documents { Document }
 import ./toml { Key }
 
 const bare_name_bytes = ascii_set_where(byte => toml.is_bare(byte))
 const scalar_ends = ascii_set(",]\}#\n")
 
-// `path` is the key of what's being scanned, and `depth` is the best answer so far.
-type Search { scanner: Scanner, key: [Text], path: Key = [], depth: Size = 0 }
+// A section's `[key]`, or its `[[key]]` if it's an item of an array. Lines are counted from 1.
+pub data Header { key: Key, is_item: Bool, line: Int }
 
-// Returns how many of the key's names lead to the deepest table on its way that has its own header
-// or braces, or 0 if none has. TOML can't reopen a table, so the setting has to be written there.
-//
+pub data Place {
+  // The sections that make up the setting, in the file's order. Only an array can have any.
+  sections: List<Header> = [],
+
+  // How many of the key's names lead to the deepest table on its way that has its own header or
+  // braces, or 0 if none has. TOML can't reopen a table, so a new line has to be written there.
+  depth: Size = 0,
+}
+
+// `path` is the key of what's being scanned, and `place` is the answer so far.
+type Search {
+  scanner: Scanner,
+  lines: LineIndex,
+  key: [Text],
+  path: Key = [],
+  place: Place = Place {},
+}
+
 // The key mustn't lead through an array, and the schema allows none that does. So a table in an
-// array is never on its way, and needn't be told from any other.
-pub fn depth_to_add_at(document: Document, key: [Text]) -> Size {
-  var search = Search { scanner: scan.new(document.source, scan.Comments { line: "#" }), key }
+// array is never on its way, and needn't be told from any other. Nor may it name a table, so any
+// header at or below it is part of an array.
+pub fn find(document: Document, key: [Text]) -> Place {
+  var search = Search {
+    scanner: scan.new(document.source, scan.Comments { line: "#" }),
+    lines: LineIndex(document.source),
+    key,
+  }
+
   while search.scanner.skip_to_token() is some(next) {
     if next == '[' { search.header() } else { search.entry() }
   }
 
-  search.depth
+  search.place
+}
+
+pub fn Header.written(self) -> Text {
+  key = toml.written_key(@key)
+  if @is_item { "[[{key}]]" } else { "[{key}]" }
 }
 
 // Scans `[key]` or `[[key]]`.
 fn Search.header(edit self) {
-  @scanner.skip_while("[")
+  line = @lines.line_at(@scanner.offset())
+  is_item = @scanner.eat_while("[") == "[["
   @path = read_key(edit @scanner)
   @scanner.skip_while("]")
   @found_table()
+  if @path.starts_with(@key) { @place.sections.push(Header { key: @path, is_item, line }) }
 }
 
 // Scans `key = value`.
@@ -60,7 +88,9 @@ fn Search.value(edit self) {
 }
 
 fn Search.found_table(edit self) {
-  if @depth < @path.size < @key.size and @key[..@path.size] == @path { @depth = @path.size }
+  if @place.depth < @path.size < @key.size and @key[..@path.size] == @path {
+    @place.depth = @path.size
+  }
 }
 
 // Reads a dotted key, and the space after it.

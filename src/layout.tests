@@ -1,5 +1,5 @@
 fn depth_in(source: Str, key: [Text] = ["a", "b", "c"]) -> Size {
-  depth_to_add_at(documents.parse(source), key)
+  find(documents.parse(source), key).depth
 }
 
 test "the deepest header or braces on the way count, wherever they are in the file" {
@@ -41,4 +41,13 @@ test "a comment, a string or an array is never a header, and doesn't hide one" {
   )
   expect depth_in(decoy) == 0
   expect depth_in("{decoy}\n[a]") == 1
+}
+
+test "only LF and CRLF end a line, and they do in a string or an array too" {
+  end = each("\n", "\r\n")
+  lines = ["# \u{85}\u{2028}", "x = [", `"""\`, `""",`, "]", "[[a]]", "", "[ab]", "\t[a.b]"]
+  expect find(documents.parse(lines.join(end)), ["a"]).sections == [
+    Header { key: ["a"], is_item: true, line: 6 },
+    Header { key: ["a", "b"], is_item: false, line: 9 },
+  ]
 }

@@ -79,7 +79,7 @@ pub fn suggestion(
   environment = environments[target]
   best = advice.edits[advice.best]
   var output = "To get {goal(environment, proposal)}, edit {best.file}:\n"
-  output.add("  {instruction(environment.layer(best.file), proposal)}\n")
+  for step in instructions(environment.layer(best.file), proposal) { output.add("  {step}\n") }
   if proposal.value is :array(_) { output.add("  ({array_rule})\n") }
 
   output.add("\n")
@@ -96,20 +96,22 @@ fn goal(environment: Environment, proposal: Proposal) -> Text {
   "{assignment(proposal.key, proposal.value)} in {toml.written_name(environment.name)}"
 }
 
-fn instruction(layer: Layer, proposal: Proposal) -> Text {
+fn instructions(layer: Layer, proposal: Proposal) -> List<Text> {
   key = proposal.key
-  if layer.setting(key) is some(current) {
-    return "change {toml.written_key(key)} from {current.written()} to {proposal.value.written()}"
+  place = layout.find(layer.document, key)
+  if place.sections.is_empty() and layer.setting(key) is some(current) {
+    return ["change {toml.written_key(key)} from {current.written()} to {proposal.value.written()}"]
   }
 
-  depth = layout.depth_to_add_at(layer.document, key)
-  place = if depth == 0 {
+  removals =
+    place.sections.map(header => "remove the section {header.written()} at line {header.line}")
+  position = if place.depth == 0 {
     "at the top of the file"
   } else {
-    "in the table {toml.written_key(key[..depth])}"
+    "in the table {toml.written_key(key[..place.depth])}"
   }
 
-  "{place}, add {assignment(key[depth..], proposal.value)}"
+  removals + ["{position}, add {assignment(key[place.depth..], proposal.value)}"]
 }
 
 fn side_effects(environments: [Environment], best: Edit, key: [Text]) -> Text {

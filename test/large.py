@@ -37,6 +37,13 @@ Path("high.toml").write_text(f"[{'t' * 990}]\n" + "".join(f"k{n}={{}}\n" for n i
 suggestion = run("--schema", "tables.toml", "suggest", "small", "a.b.c", "3").stdout
 assert "in the table a, add b.c = 3" in suggestion, suggestion
 
+# Each of nearly 100,000 sections is listed, with its line.
+Path("arrays.toml").write_text("a = [{}]")
+Path("high.toml").write_text("[[a]] # a\n" * 99_997)
+suggestion = run("--schema", "arrays.toml", "suggest", "small", "a", "[]").stdout
+removals = "".join(f"  remove the section [[a]] at line {n + 1}\n" for n in range(99_997))
+assert f":\n{removals}  at the top of the file, add a = []\n" in suggestion, suggestion[:500]
+
 expect_refusal("#" * ((1 << 20) + 1), "has more than 1,048,576 bytes")
 expect_refusal(f"k = [{'1,' * 500_000}]", "has more than 100,000 values")
 expect_refusal(f"[{'k.' * 5_000}k]", "is nested more than 32 levels deep")
