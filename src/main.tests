@@ -468,6 +468,33 @@ test "suggest doesn't say that a layer would work if it has no room" with scenar
   })
 }
 
+fn unknown_keys(count: Size) -> Text { List.filled_by(count, at => "k{at + 1} = 1\n").join("") }
+
+// A refusal that begins with the first 100 of the file's unknown keys.
+fn refused_after_100(file: Str, rest: [Str]) -> CommandResult {
+  first = List.filled_by(100, at => "whoset: {file}: k{at + 1} isn't in the schema\n")
+  CommandResult { exit_code: 1, stderr: first.join("") + refused(1, rest).stderr }
+}
+
+test "a file's first 100 problems are printed, and the rest are counted" with scenarios {
+  with_tool(() => {
+    write_prod([("app.toml", unknown_keys(103))])
+    expect run_command("c check")
+      == refused_after_100("app.toml", ["app.toml: and 3 more problems"])
+  })
+}
+
+test "one file's problems don't hide the next file's" with scenarios {
+  with_tool(() => {
+    wrong_motd = "app.toml: motd should be a string, but is an integer"
+    write_prod([("base.toml", unknown_keys(101)), ("app.toml", "motd = 1\n")])
+    expect run_command("c explain prod motd")
+      == refused_after_100("base.toml", ["base.toml: and 1 more problem", wrong_motd])
+    write_file("c/base.toml", unknown_keys(100))
+    expect run_command("c suggest prod motd hello") == refused_after_100("base.toml", [wrong_motd])
+  })
+}
+
 test "a reader that goes away ends the tool with 141" with scenarios {
   with_tool(() => {
     process = start_command("c check")

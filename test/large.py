@@ -1,6 +1,7 @@
 #!/usr/bin/env python3
 """Runs the built program on the largest files that it accepts, and on ones made to exhaust tomllib."""
 import os
+import resource
 import subprocess
 from pathlib import Path
 
@@ -18,6 +19,18 @@ def expect_refusal(source, message):
 
 Path("schema.toml").write_text('"*" = "integer"')
 Path("order.toml").write_text('large = ["low.toml", "high.toml"]\nsmall = ["high.toml"]')
+
+# Each of these problems is a line of 6 KB. This goes first, since the peak is that of all runs so far.
+long_name = '"' + r"\u0001" * 990 + '"'
+Path("strings.toml").write_text('"*"."*" = "string"')
+Path("high.toml").write_text(f"[{long_name}]\n" + "".join(f"k{n}=1\n" for n in range(99_000)))
+Path("low.toml").write_text("")
+result = run("--schema", "strings.toml", "check")
+peak_bytes = resource.getrusage(resource.RUSAGE_CHILDREN).ru_maxrss * 1024
+assert peak_bytes < 200_000_000, peak_bytes
+problems = [f"{long_name}.k{n} should be a string, but is an integer" for n in range(100)]
+assert (result.returncode, result.stdout) == (1, "")
+assert result.stderr == "".join(f"whoset: high.toml: {each}\n" for each in [*problems, "and 98900 more problems"])
 
 # With its top table, this has exactly 100,000 values, and 1,048,576 bytes.
 Path("low.toml").write_text("".join(f"k{n}=1\n" for n in range(99_999)).ljust(1 << 20, "#"))
