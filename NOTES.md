@@ -3,8 +3,6 @@
 ## Open questions
 1. **Should the length of what Python returns have a limit too?** The 1 MiB is of a file's text, so
    rule 6 doesn't cover a huge string from a faulty parser. No file makes tomllib return one.
-2. **Should a long list of problems be cut short?** Each is printed. A file made to have 99,000 wrong
-   values under one long key gives 600 MB of them, and takes 2.4 GB of memory.
 
 ## Rules that must always hold
 1. The file that's named as a setting's source is the one whose value won, however deep the setting is.
@@ -17,6 +15,8 @@
 5. A broken or missing file, a wrong type or a misspelled key is an error. It never quietly lets a
    lower layer win.
 6. Whatever Python returns, a document that's too large or too deep is refused.
+7. Every file that's read and has a problem is named, and each of its problems is either printed or
+   counted.
 
 ## Other rules
 - `explain` reads only its own environment's files. `suggest` reads every environment's, and gives no
@@ -29,6 +29,7 @@
   string is never a header.
 - If the edit might take one of the other layers over the limits on size, `suggest` says so, and not
   that the layer would work too.
+- A value that's typed for `suggest` isn't a file, so all of its problems are printed.
 - `explain` sorts settings by their names' bytes, a name at a time.
 - A file that starts with a byte-order mark is refused, as tomllib refuses it.
 - No setting is required. Asking about one that no layer sets isn't an error.

@@ -83,7 +83,8 @@ labels."*" = "string"             # any name that the table doesn't list
 
 Tables are merged name by name, at every depth. **Arrays are replaced whole,** and each answer about
 one says so. A missing or broken file, a wrong type, or a key that isn't in the schema is an error,
-even in a layer that's overridden.
+even in a layer that's overridden. Each file's first 100 problems are printed, and then a line such as
+`whoset: app.toml: and 3 more problems`.
 
 A file may have 1 MiB, 100,000 values, 32 levels of nesting, and 1,000 bytes in the names of one key.
 Parsing it may take 30 seconds and 1 GiB. A file at those limits on size takes about a second.
@@ -138,6 +139,7 @@ Beside the tests in src/, these run the built program:
   that need quotes, and `"*"` in their schemas. It makes each suggested edit to the file's text.
 - test/faults.py breaks, removes, mistypes or misspells layers of such folders, and checks that just
   the answers that depend on them are refused.
+- test/problems.py plants up to 1,200 problems in each file, and checks that each is printed or counted.
 - test/additions.py puts each suggested line into the text of a file with a random layout, and checks
   that it still parses and that only that setting has changed.
 - test/replacements.py does the same for an array of tables, in brackets or in sections.

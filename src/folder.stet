@@ -5,6 +5,7 @@ import system
 import ./documents { Document, ParseError }
 import ./layers { Environment, Layer }
 import ./order { Order }
+import ./problems { Problems }
 import ./schema { Shape }
 
 // Each problem is a line that starts with its file's name.
@@ -121,10 +122,9 @@ fn Folder.read_layer(self, file: Str, edit names: Names) -> Layer {
   }
 
   document = read_document(Source { name: file, path: @path_of(file) }, edit names)
-  mismatches = schema.mismatches(document.root, @shape)
-  if not mismatches.is_empty() {
-    fail Broken { problems: mismatches.map(mismatch => "{file}: {mismatch}") }
-  }
+  var found = Problems()
+  schema.check(document.root, @shape, edit found)
+  if found.count > 0 { fail broken_by(file, found) }
 
   Layer { file, document }
 }
@@ -160,3 +160,7 @@ fn second_name(file: Str, first: Str) -> Broken {
 }
 
 fn broken(file: Str, message: Str) -> Broken { Broken { problems: ["{file}: {message}"] } }
+
+fn broken_by(file: Str, found: Problems) -> Broken {
+  Broken { problems: found.lines().map(line => "{file}: {line}") }
+}

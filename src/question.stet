@@ -3,6 +3,7 @@ import system
 import ./advice { Proposal }
 import ./documents
 import ./edits
+import ./problems { Problems }
 import ./schema { Shape }
 import ./toml { Key, Scalar, Value }
 
@@ -54,8 +55,10 @@ pub fn read_proposal(typed_key: Str, typed_value: Str, shape: Shape) -> Proposal
     fail if e is :not_toml(_) { not_a_value } else { bad_question("the value {e.message()}") }
   }
 
-  problems = schema.mismatches(document.root, shape)
-  if not problems.is_empty() { fail BadQuestion { problems } }
+  // This isn't a file, so all of its problems are shown. Each value has at most one.
+  var found = Problems(limit: document.value_count)
+  schema.check(document.root, shape, edit found)
+  if found.count > 0 { fail BadQuestion { problems: found.lines() } }
 
   if only_setting(document.root) is none { fail not_a_value }
   value = document.root.at(key) else fail not_a_value

@@ -45,6 +45,15 @@ test "a value of the wrong type is refused" {
   }
 }
 
+test "all of a typed value's problems are shown" {
+  expected = List.filled_by(150, at => "servers[{at}] should be a table, but is an integer")
+  shown = proposed("servers", "[{"1,".repeat(150)}]") catch BadQuestion(bad) {
+    bad.problems.join("\n")
+  }
+
+  expect shown == expected.join("\n")
+}
+
 test "anything but one value is refused" {
   expect proposed("a", each("", "five", "1\nname = 'x'", "1\n[labels]")) fails BadQuestion { .. }
   expect proposed("name", each("'open", system.decode_file_name([0xff]))) fails BadQuestion { .. }

@@ -3,6 +3,7 @@
 //     hosts = ["string"]
 //     http.timeout = "integer"
 //     labels."*" = "string"
+import ./problems { Problems }
 import ./toml { Kind, Value, setting_at, value_at }
 
 pub type Shape = scalar(Kind) | array(Shape) | table(Map<Text, Shape>)
@@ -124,29 +125,29 @@ pub proof fn layers_never_clash(one: Value, another: Value, shape: Shape, key: [
   part_fits(another, shape, key)  // and whatever the other layer has there is a table too.
 }
 
-// Describes each part of `value` that has the wrong type, or a name that the schema doesn't allow.
-// An unknown name is a mistake because a misspelled setting would let a lower layer win.
-pub fn mismatches(value: Value, shape: Shape, place: Str = "") -> List<Text> {
-  claim result.is_empty() == fits(value, shape)
+// Adds a problem for each part of `value` that has the wrong type, or a name that the schema
+// doesn't allow. An unknown name is a mistake because a misspelled setting would let a lower layer
+// win.
+pub fn check(value: Value, shape: Shape, edit found: Problems, place: Str = "") {
+  claim if fits(value, shape) {
+    found.count == old found.count
+  } else {
+    found.count > old found.count
+  }
 
-  if value is :scalar(scalar) and shape is :scalar(kind) and scalar.kind == kind { return [] }
+  if value is :scalar(scalar) and shape is :scalar(kind) and scalar.kind == kind { return }
 
-  var found = List<Text>()
   if value is :array(items) and shape is :array(item_shape) {
-    for index, item in items {
-      found.append(mismatches(item, item_shape, "{place}[{index}]"))
-    }
+    for index, item in items { check(item, item_shape, edit found, "{place}[{index}]") }
   } else if value is :table(entries) and shape is :table(fields) {
     for name, entry in entries {
       if field_for(fields, name) is some(field) {
-        found.append(mismatches(entry, field, place_of(place, name)))
+        check(entry, field, edit found, place_of(place, name))
       } else {
-        found.push("{place_of(place, name)} isn't in the schema")
+        found.add("{place_of(place, name)} isn't in the schema")
       }
     }
   } else {
-    found.push("{place} should be {shape.description()}, but is {value.description()}")
+    found.add("{place} should be {shape.description()}, but is {value.description()}")
   }
-
-  found
 }

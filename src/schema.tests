@@ -11,7 +11,9 @@ const sample = """
   """
 
 fn mismatches_in(source: Str) -> List<Text> {
-  mismatches(documents.parse(source).root, shape_of(sample))
+  var found = Problems()
+  check(documents.parse(source).root, shape_of(sample), edit found)
+  found.lines()
 }
 
 test "a file may set any part of the schema, or nothing" {

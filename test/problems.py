@@ -79,7 +79,7 @@ def expect_from_every_command(complaints):
 
 def check_round(rng):
     files = rng.sample(FILES, rng.randint(1, 3))
-    save(rng, "order.toml", {"prod": files, "canary": files[::-1]})
+    Path("order.toml").write_text(f"prod = {files}\ncanary = {files[::-1]}")
     save(rng, "schema.toml", schema_of(3))
     expect_from_every_command("".join(save(rng, file, draw_layer(rng, rng.choice(COUNTS), 3)) for file in files))
 
