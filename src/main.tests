@@ -495,6 +495,22 @@ test "one file's problems don't hide the next file's" with scenarios {
   })
 }
 
+test "the schema's and the order's problems don't stop at the first" with scenarios {
+  with_tool(() => {
+    write_file("c/schema.toml", "a = []\nb.c = []")
+    expect run_command("c check") == refused(1, [
+      `schema.toml: a should hold exactly one type, as in ["string"]`,
+      `schema.toml: b.c should hold exactly one type, as in ["string"]`,
+    ])
+    write_file("c/order.toml", "prod = ['../a', 'b', 'b']\ndev = []")
+    expect run_command("c check") == refused(1, [
+      `order.toml: prod lists "../a", which isn't a plain path inside the folder`,
+      "order.toml: prod lists b twice",
+      "order.toml: dev should be an array of one or more file names",
+    ])
+  })
+}
+
 test "a reader that goes away ends the tool with 141" with scenarios {
   with_tool(() => {
     process = start_command("c check")
