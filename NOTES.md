@@ -29,6 +29,8 @@
   string is never a header.
 - If the edit might take one of the other layers over the limits on size, `suggest` says so, and not
   that the layer would work too.
+- A file that can't be read or parsed, or is over a limit, has just that one problem. Nothing more is
+  read after an order or a schema that has problems.
 - A value that's typed for `suggest` isn't a file, so all of its problems are printed.
 - `explain` sorts settings by their names' bytes, a name at a time.
 - A file that starts with a byte-order mark is refused, as tomllib refuses it.

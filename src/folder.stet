@@ -23,11 +23,11 @@ type Names = Map<Identity, Text>
 pub type Folder { path: Path, names: Names, pub readonly shape: Shape, pub readonly order: Order }
 
 pub fn Folder.open(take path: Path, order_file: Source, schema_file: Source) -> Folder {
-  var names: Names = Map()
+  var names: Names = Map(), found = Problems()
   order_root = read_document(order_file, edit names).root
-  files = order.read_order(order_root) catch e { fail broken(order_file.name, e.message) }
+  files = order.read_order(order_root, edit found) else fail broken_by(order_file.name, found)
   schema_root = read_document(schema_file, edit names).root
-  shape = schema.read_shape(schema_root) catch e { fail broken(schema_file.name, e.message) }
+  shape = schema.read_shape(schema_root, edit found) else fail broken_by(schema_file.name, found)
   Folder { path, names, shape, order: files }
 }
 

@@ -1,12 +1,11 @@
 // The order file lists each environment's layers, from lowest to highest:
 //
 //     production = ["defaults.toml", "cloud.toml", "production.toml"]
+import ./problems { Problems }
 import ./toml { Value }
 
 // Maps each environment's name to its files.
 pub type Order = Map<Text, List<Text>>
-
-pub data InvalidOrder { message: Text }
 
 // Says that `files` is exactly the array's strings, in order. There's at least one, and none twice.
 spec fn is_list_of(list: Value, files: [Text]) -> Bool {
@@ -18,55 +17,71 @@ spec fn is_list_of(list: Value, files: [Text]) -> Bool {
     }
 }
 
-pub fn read_order(root: Value) -> Order {
+// Returns none if it found any problems.
+pub fn read_order(root: Value, edit found: Problems) -> Order? {
+  claim if result is none { found.count > old found.count } else { found.count == old found.count }
+
   // No environment or layer is dropped, added or moved.
-  claim if succeeds {
-    root is :table(entries) and result.keys() == entries.keys() and every name, list in entries {
-      result.get(name) is some(files) and is_list_of(list, files)
-    }
+  claim if result is some(order) {
+    root is :table(entries)
+      and order.keys() == entries.keys()
+      and every name, list in entries { order.get(name) is some(files) and is_list_of(list, files) }
   }
 
   :table(entries) = root else panic("a document is a table")
-  if entries.is_empty() { fail InvalidOrder { message: "has no environments" } }
-
-  var order = Map<Text, List<Text>>()
-  for name, list in entries { order[name] = read_files(toml.written_name(name), list) }
-  order
-}
-
-fn read_files(environment: Str, list: Value) -> List<Text> {
-  claim if succeeds { is_list_of(list, result) }
-
-  not_a_list = InvalidOrder {
-    message: "{environment} should be an array of one or more file names",
+  if entries.is_empty() {
+    found.add("has no environments")
+    return none
   }
 
-  :array(items) = list else fail not_a_list
-  if items.is_empty() { fail not_a_list }
+  var order = Map<Text, List<Text>>(), is_sound = true
+  for name, list in entries {
+    if read_files(toml.written_name(name), list, edit found) is some(files) {
+      order[name] = files
+    } else {
+      is_sound = false
+    }
+  }
+
+  if is_sound { order } else { none }
+}
+
+fn read_files(environment: Str, list: Value, edit found: Problems) -> List<Text>? {
+  claim if result is none { found.count > old found.count } else { found.count == old found.count }
+  claim if result is some(files) { is_list_of(list, files) }
+
+  not_a_list = "{environment} should be an array of one or more file names"
+  :array(items) = list else {
+    found.add(not_a_list)
+    return none
+  }
+
+  if items.is_empty() { found.add(not_a_list) }
 
   var files = Set<Text>()
   for at, item in items {
-    invariant files.size == at and every done in 0..at {
-      items[done] is :scalar(scalar)
-        and scalar.kind == :string
-        and scalar.text == files.keys()[done]
-    }
-
-    :scalar(toml.Scalar { kind: :string, text: file }) = item else fail not_a_list
-    if not is_plain_path(file) {
-      fail InvalidOrder {
-        message: "{environment} lists {item.written()}, which isn't a plain path inside the folder",
+    invariant files.size <= at
+    invariant if files.size == at {
+      every done in 0..at {
+        items[done] is :scalar(scalar)
+          and scalar.kind == :string
+          and scalar.text == files.keys()[done]
       }
     }
 
-    if files.has(file) {
-      fail InvalidOrder { message: "{environment} lists {file} twice" }
+    :scalar(toml.Scalar { kind: :string, text: file }) = item else {
+      found.add(not_a_list)
+      continue
     }
 
-    _ = files.add(file)
+    if not is_plain_path(file) {
+      found.add("{environment} lists {item.written()}, which isn't a plain path inside the folder")
+    } else if not files.add(file) {
+      found.add("{environment} lists {file} twice")
+    }
   }
 
-  files.keys()
+  if 0 < files.size == items.size { files.keys() } else { none }
 }
 
 // Reports print a file's name as it is, so it can't have control characters.

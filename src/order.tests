@@ -1,6 +1,13 @@
 import ./documents
 
-fn order_of(source: Str) -> Order { read_order(documents.parse(source).root) }
+// The message has a line for each problem.
+data InvalidOrder { message: Text }
+
+fn order_of(source: Str) -> Order {
+  var found = Problems()
+  read_order(documents.parse(source).root, edit found)
+    else fail InvalidOrder { message: found.lines().join("\n") }
+}
 
 test "environments and their files keep the order that they were written in" {
   order = order_of("prod = ['z.toml', 'eu/a.toml']\ndev = ['z.toml']")

@@ -1,4 +1,4 @@
-fn shape_of(source: Str) -> Shape { schema.read_shape(documents.parse(source).root) }
+import ./helpers { shape_of }
 
 fn sample() -> Shape {
   shape_of(

@@ -11,8 +11,6 @@ pub type Shape = scalar(Kind) | array(Shape) | table(Map<Text, Shape>)
 // In a table of the schema, this stands for every name that the table doesn't list.
 const any_name = "*"
 
-pub data InvalidSchema { message: Text }
-
 // Says that the shape is the one that this part of the schema file spells out.
 spec fn spells(value: Value, shape: Shape) -> Bool {
   match value {
@@ -26,27 +24,43 @@ spec fn spells(value: Value, shape: Shape) -> Bool {
   }
 }
 
-pub fn read_shape(value: Value, place: Str = "") -> Shape {
-  claim if succeeds { spells(value, result) }
+// Returns none if it found any problems.
+pub fn read_shape(value: Value, edit found: Problems, place: Str = "") -> Shape? {
+  claim if result is none { found.count > old found.count } else { found.count == old found.count }
+  claim if result is some(shape) { spells(value, shape) }
 
   match value {
     :scalar(scalar) if scalar.kind == :string and Kind.from_name(scalar.text) is some(kind) =>
       :scalar(kind)
     :scalar(_) => {
       kinds = Kind.all.map(kind => toml.quoted(kind.name)).join(", ")
-      fail InvalidSchema { message: "{place} is {value.written()}, and should be one of {kinds}" }
+      found.add("{place} is {value.written()}, and should be one of {kinds}")
+      none
     }
-    :array(items) => {
-      [item] = items else fail InvalidSchema {
-        message: "{place} should hold exactly one type, as in [\"string\"]",
-      }
-
-      :array(read_shape(item, "{place}[0]"))
+    :array([item]) => :array(try read_shape(item, edit found, "{place}[0]"))
+    :array(_) => {
+      found.add("{place} should hold exactly one type, as in [\"string\"]")
+      none
     }
     :table(entries) => {
-      var fields = Map<Text, Shape>()
-      for name, entry in entries { fields[name] = read_shape(entry, place_of(place, name)) }
-      :table(fields)
+      var fields = Map<Text, Shape>(), is_sound = true
+      for name, entry in entries {
+        invariant every done, _ in fields { entries.has(done) }
+        invariant if is_sound {
+          every done, its_value in entries {
+            _rest.has(done)
+              or (fields.get(done) is some(its_shape) and spells(its_value, its_shape))
+          }
+        }
+
+        if read_shape(entry, edit found, place_of(place, name)) is some(field) {
+          fields[name] = field
+        } else {
+          is_sound = false
+        }
+      }
+
+      if is_sound { :table(fields) } else { none }
     }
   }
 }

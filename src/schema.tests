@@ -1,6 +1,5 @@
 import ./documents
-
-fn shape_of(source: Str) -> Shape { read_shape(documents.parse(source).root) }
+import ./helpers { InvalidSchema, shape_of }
 
 const sample = """
   hosts = ["string"]
