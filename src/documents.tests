@@ -74,6 +74,38 @@ test "an answer that isn't exactly one table is refused" {
   expect parse("") fails :parser_broke
 }
 
+const too_much = "has more than 4,194,304 bytes of names and values"
+
+fn string_of(size: Size) -> Node { :scalar(Scalar { kind: :string, text: "x".repeat(size) }) }
+
+// What becomes of a small file, if the parser returns this for it.
+fn verdict_on(nodes: List<Node>) -> Text {
+  Parser.parse.answer_next(:ok(nodes))
+  _ = parse(`motd = "x"`) catch e { return e.message() }
+  "accepted"
+}
+
+test "one huge string or name from the parser is refused" {
+  expect verdict_on([:table(["motd"]), string_of(5_000_000)]) == too_much
+  expect verdict_on([:table(["motd"]), string_of(4_194_301)]) == too_much
+  expect verdict_on([:table(["motd"]), string_of(4_194_300)]) == "accepted"
+  expect verdict_on([:table(["n".repeat(5_000_000)]), string_of(1)]) == too_much
+}
+
+test "bytes that are spread over many values are added up" {
+  kilobyte: Node = :scalar(Scalar { kind: each(toml.Kind.all), text: "é".repeat(512) })
+  array: List<Node> = [Node.array(4096)] + List.filled(4096, kilobyte)
+  expect verdict_on([Node.table([""])] + array) == "accepted"
+  expect verdict_on([Node.table(["a"])] + array) == too_much
+}
+
+test "bytes that are spread over many names are added up" {
+  names = List.filled_by(8192, at => "{at}".pad_start(512))
+  tables: List<Node> = [Node.table(names)] + List.filled(8192, Node.table([]))
+  expect verdict_on([Node.table([""])] + tables) == "accepted"
+  expect verdict_on([Node.table(["a"])] + tables) == too_much
+}
+
 test "a parse that takes too long is refused" {
   Parser.parse.answer_next(:timed_out)
   expect parse("") fails :timed_out

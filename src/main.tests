@@ -1,5 +1,6 @@
 // These tests run the real main, and the real tomllib, on a simulated machine.
 import server/scenarios { CommandResult, remove_file, run_command, start_command, write_file }
+import ./parser { Node, Parser }
 
 const order_file = """
   production = ["defaults.toml", "cloud.toml", "production.toml"]
@@ -508,6 +509,21 @@ test "the schema's and the order's problems don't stop at the first" with scenar
       "order.toml: prod lists b twice",
       "order.toml: dev should be an array of one or more file names",
     ])
+  })
+}
+
+fn string_node(text: Str) -> Node { :scalar(toml.Scalar { kind: :string, text }) }
+
+test "too much from the parser is a problem in that file" with scenarios {
+  with_tool(() => {
+    write_prod([("app.toml", `motd = "x"`)])
+
+    // The order is parsed first, then the schema, and then the layer.
+    Parser.parse.answer_next(:ok([:table(["prod"]), :array(1), string_node("app.toml")]))
+    Parser.parse.answer_next(:ok([:table(["motd"]), string_node("string")]))
+    Parser.parse.answer_next(:ok([:table(["motd"]), string_node("x".repeat(5_000_000))]))
+    expect run_command(each("c check", "c explain prod", "c suggest prod motd hello"))
+      == refused(1, ["app.toml: has more than 4,194,304 bytes of names and values"])
   })
 }
 
