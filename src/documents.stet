@@ -16,8 +16,9 @@ pub type Document {
   pub readonly root: Value,
   pub readonly value_count: Size,
 }
-  // Whatever Python returned, a document is within all four limits.
+  // Whatever Python returned, a document is within all five limits.
   claim is_within_limits(@root, @source.size)
+  claim total_bytes(@root, 32) <= 4_194_304
   claim @value_count == total_values(@root, max_depth)
 
 pub type ParseError =
@@ -67,6 +68,19 @@ pub spec fn total_values(value: Value, levels: Int) -> Int {
     :scalar(_) => 1
     :array(items) => 1 + items.sum(item => total_values(item, levels - 1))
     :table(entries) => 1 + entries.values().sum(entry => total_values(entry, levels - 1))
+  }
+}
+
+// Counts the bytes of every name and scalar, down to `levels` in the same way.
+spec fn total_bytes(value: Value, levels: Int) -> Int {
+  decreases max(levels, 0)
+
+  match value {
+    :scalar(scalar) => scalar.text.size
+    _ if levels <= 0 => 0
+    :array(items) => items.sum(item => total_bytes(item, levels - 1))
+    :table(entries) =>
+      entries.entry_list().sum(entry => entry.key.size + total_bytes(entry.value, levels - 1))
   }
 }
 
