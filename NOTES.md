@@ -1,8 +1,7 @@
 # Notes
 
 ## Open questions
-1. **Should the length of what Python returns have a limit too?** The 1 MiB is of a file's text, so
-   rule 6 doesn't cover a huge string from a faulty parser. No file makes tomllib return one.
+None.
 
 ## Rules that must always hold
 1. The file that's named as a setting's source is the one whose value won, however deep the setting is.
@@ -14,7 +13,8 @@
 4. No other environment changes unless I was told beforehand, and no other layer would change fewer.
 5. A broken or missing file, a wrong type or a misspelled key is an error. It never quietly lets a
    lower layer win.
-6. Whatever Python returns, a document that's too large or too deep is refused.
+6. Whatever Python returns, a document that's too large or too deep is refused. No file is accepted
+   with more than 4 MiB of names and values.
 7. Every file that's read and has a problem is named, and each of its problems is either printed or
    counted.
 
@@ -38,6 +38,8 @@
 - Types aren't converted, so `1` isn't a float. "datetime" may have an offset or not.
 - Values are shown in one spelling, so `0x10` is shown as `16`, and equals it. The same moment in two
   time zones is two values. Python refuses an integer of more than 4,300 digits.
+- Toward the 4 MiB, a name counts once in each table that has it, a string counts its own UTF-8 bytes,
+  and any other value counts those of its one spelling.
 - An empty table sets nothing, and removes nothing. An array's items have no keys of their own.
 - A proposed string that starts with a quote is read as TOML. Any other is taken as it's typed.
 - An environment lists at least one file, and none twice.

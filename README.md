@@ -87,7 +87,8 @@ even in a layer that's overridden. Each file's first 100 problems are printed, a
 `whoset: app.toml: and 3 more problems`.
 
 A file may have 1 MiB, 100,000 values, 32 levels of nesting, and 1,000 bytes in the names of one key.
-Parsing it may take 30 seconds and 1 GiB. A file at those limits on size takes about a second.
+Parsing it may take 30 seconds and 1 GiB, and may return 4 MiB (4,194,304 bytes) of names and values,
+which only a faulty parser would reach. A file at those limits on size takes about a second.
 
 `suggest` refuses, with exit code 1, if the best layer may be too full, and doesn't fall back on
 another. That file needs room within its 1 MiB for the whole `key = value` and 13 more bytes, and within
@@ -117,8 +118,8 @@ names to be different files. Only the second says anything about the text of an 
   you named, and only if it has every file that its order lists, in that order, and all of them fit
   the schema. The types are checked on every run.
 - **Limits.** A file that's accepted has at most 1 MiB of text. Whatever Python returns for it is
-  within the limits on values, depth and keys, though one value may be of any length. That's checked
-  on every parse.
+  within the limits on values, depth and keys, and has at most 4 MiB of names and values. That's
+  checked on every parse.
 
 ## What's only tested
 
@@ -127,9 +128,11 @@ names to be different files. Only the second says anything about the text of an 
 - Reading the right file for each name, refusing a file that has two names, reading your question, and
   printing the answer.
 - That sound files and questions are accepted. The proofs would allow refusing them.
-- Everything about the text of an edit: how a key or a value is written, where a new line goes, that
-  the file then parses to the values that the proofs expect, and that the line is no longer than they
-  allow.
+- That a real file within the other limits, edited or not, stays under 4 MiB of names and values.
+- That all of a file's problems are found, and are either printed or counted.
+- Everything about the text of an edit: how a key or a value is written, which sections to remove,
+  where a new line goes, that the file then parses to the values that the proofs expect, and that the
+  line is no longer than they allow.
 - The rest of the answers' text, such as the lines for overridden values, affected environments and
   other layers. Also that listings are sorted, and which layer gets a tie.
 

@@ -11,6 +11,10 @@ pub const max_depth = 32
 // it.
 pub const max_key_bytes = 1_000
 
+// This is for all the names and scalars that the parser returns. They can have more bytes than the
+// text, since `1e15` comes back with all of its digits.
+const max_parsed_bytes = 4 << 20
+
 pub type Document {
   pub readonly source: Text,
   pub readonly root: Value,
@@ -25,6 +29,7 @@ pub type ParseError =
   | not_toml(Text)
   | too_many_bytes
   | too_many_values
+  | too_many_parsed_bytes
   | too_deep
   | key_too_long
   | timed_out
@@ -35,6 +40,8 @@ pub fn ParseError.message(self) -> Text {
     :not_toml(reason) => "can't be parsed as TOML: {printf.replace_control_chars(reason)}"
     :too_many_bytes => "has more than {max_bytes.with_commas()} bytes"
     :too_many_values => "has more than {max_values.with_commas()} values"
+    :too_many_parsed_bytes =>
+      "has more than {max_parsed_bytes.with_commas()} bytes of names and values"
     :too_deep => "is nested more than {max_depth} levels deep"
     :key_too_long => "has a key of more than {max_key_bytes.with_commas()} bytes"
     :timed_out => "took too long to parse"
@@ -128,12 +135,36 @@ fn count_values(value: Value, levels: Int) -> Int {
 
 fn build_root(nodes: [Node]) -> Value {
   if nodes.size > max_values { fail ParseError.too_many_values }
+  if count_bytes(nodes) > max_parsed_bytes { fail ParseError.too_many_parsed_bytes }
 
   var next: Size = 0
   root = build(nodes, edit next, 0, 0)
   if root is not :table(_) or next != nodes.size { fail ParseError.parser_broke }
 
   root
+}
+
+spec fn bytes_in(node: Node) -> Int {
+  match node {
+    :scalar(scalar) => scalar.text.size
+    :array(_) => 0
+    :table(names) => names.sum(name => name.size)
+  }
+}
+
+fn count_bytes(nodes: [Node]) -> Int {
+  claim result == nodes.sum(node => bytes_in(node))
+
+  var count = 0
+  for node in nodes {
+    match node {
+      :scalar(scalar) => count += scalar.text.size
+      :array(_) => {}
+      :table(names) => for name in names { count += name.size }
+    }
+  }
+
+  count
 }
 
 // Builds the value that starts at `nodes[next]`, and moves `next` past it. That value is inside
@@ -144,6 +175,11 @@ fn build(nodes: [Node], edit next: Size, depth: Size, key_bytes: Int) -> Value {
   }
 
   claim if succeeds { total_values(result, max_depth - depth) == next - old next }
+  claim if succeeds {
+    old next <= next <= nodes.size
+      and total_bytes(result, max_depth - depth)
+        == nodes[old next..next].sum(node => bytes_in(node))
+  }
 
   if depth > max_depth { fail ParseError.too_deep }
   if key_bytes > max_key_bytes { fail ParseError.key_too_long }
@@ -159,7 +195,13 @@ fn build(nodes: [Node], edit next: Size, depth: Size, key_bytes: Int) -> Value {
     }
     :table(names) => {
       var entries = Map<Text, Value>()
-      for name in names {
+      spec start = next
+      for at, name in names {
+        invariant start <= next <= nodes.size
+        invariant entries.entry_list()
+            .sum(entry => entry.key.size + total_bytes(entry.value, max_depth - depth - 1))
+          == names[..at].sum(done => done.size) + nodes[start..next].sum(each => bytes_in(each))
+
         if entries.has(name) { fail ParseError.parser_broke }
         entries[name] = build(nodes, edit next, depth + 1, key_bytes + name.size)
       }

@@ -106,6 +106,14 @@ test "bytes that are spread over many names are added up" {
   expect verdict_on([Node.table(["a"])] + tables) == too_much
 }
 
+test "a real file that's made to grow as it's parsed still loads" {
+  // A float gains the most bytes, and a long hex number makes the most of the text that's left.
+  floats = "1e15,".repeat(99_842)
+  integers = "0x{"f".repeat(3_520)},".repeat(155)
+  document = parse("a = [{floats}]\nb = [{integers}]")
+  expect document.value_count == 100_000 and document.source.size > 1_045_000
+}
+
 test "a parse that takes too long is refused" {
   Parser.parse.answer_next(:timed_out)
   expect parse("") fails :timed_out

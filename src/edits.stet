@@ -38,6 +38,7 @@ spec fn is_within_at(key: [Text], value: Value, levels: Int, key_bytes: Int) -> 
 
 // Says that however the edit is made, the file is within the limits and fits the schema, and that
 // this one setting has changed. The text may grow by the whole `key = value`, and 13 more bytes.
+// It leaves out the limit on the bytes that the parser returns, which only a faulty one can reach.
 pub spec fn is_safe(document: Document, proposal: Proposal, line: Str, shape: Shape) -> Bool {
   every after: Value {
     if is_edit(document.root, after, proposal.key, proposal.value) {

@@ -514,15 +514,25 @@ test "the schema's and the order's problems don't stop at the first" with scenar
 
 fn string_node(text: Str) -> Node { :scalar(toml.Scalar { kind: :string, text }) }
 
+fn parse_next_as_motd(text: Str) {
+  Parser.parse.answer_next(:ok([:table(["motd"]), string_node(text)]))
+}
+
 test "too much from the parser is a problem in that file" with scenarios {
   with_tool(() => {
     write_prod([("app.toml", `motd = "x"`)])
 
-    // The order is parsed first, then the schema, and then the layer.
+    // The order is parsed first, then the schema, any typed key and value, and then the layer.
+    command = each("check", "explain prod", "suggest prod motd hello")
     Parser.parse.answer_next(:ok([:table(["prod"]), :array(1), string_node("app.toml")]))
-    Parser.parse.answer_next(:ok([:table(["motd"]), string_node("string")]))
-    Parser.parse.answer_next(:ok([:table(["motd"]), string_node("x".repeat(5_000_000))]))
-    expect run_command(each("c check", "c explain prod", "c suggest prod motd hello"))
+    parse_next_as_motd("string")
+    if command.starts_with("suggest") {
+      parse_next_as_motd("xxxx")  // This is the marker that follows a typed key.
+      parse_next_as_motd("hello")
+    }
+
+    parse_next_as_motd("x".repeat(5_000_000))
+    expect run_command("c {command}")
       == refused(1, ["app.toml: has more than 4,194,304 bytes of names and values"])
   })
 }
