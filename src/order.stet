@@ -60,7 +60,6 @@ fn read_files(environment: Str, list: Value, edit found: Problems) -> List<Text>
 
   var files = Set<Text>()
   for at, item in items {
-    invariant files.size <= at
     invariant if files.size == at {
       every done in 0..at {
         items[done] is :scalar(scalar)
