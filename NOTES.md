@@ -1,7 +1,8 @@
 # Notes
 
 ## Open questions
-None.
+- Should `--dry-run` foresee a refusal to write? It refuses a symbolic link, as a real run would. It
+  doesn't ask whether the file can be written, so someone who may only read can still preview an edit.
 
 ## Rules that must always hold
 1. The file that's named as a setting's source is the one whose value won, however deep the setting is.
@@ -17,10 +18,16 @@ None.
    with more than 4 MiB of names and values.
 7. Every file that's read and has a problem is named, and each of its problems is either printed or
    counted.
+8. After `set` or `unset`, the file loads, and my environment has the value that I set or, after
+   `unset`, the one that was overridden last, if any. No other setting changes, nor any byte that
+   README.md's rules for the file's text don't name.
+9. `set` and `unset` change no other environment's value or source unless I named it with `--also`.
+10. Only `set` and `unset` write, and a refused or dry run changes no file. A killed run leaves the old
+    text or the new, and of two runs at once, neither loses an edit that the other reported.
 
 ## Other rules
-- `explain` reads only its own environment's files. `suggest` reads every environment's, and gives no
-  advice while any has a problem. A file that the order doesn't list is never read.
+- `explain` reads only its own environment's files. `suggest`, `set` and `unset` read every
+  environment's, and refuse while any has a problem. A file that the order doesn't list is never read.
 - An environment whose value stays the same, but would come from another file after the edit, is
   mentioned. Only a changed value counts when the layers are compared.
 - If several layers would change equally few other environments, `suggest` picks the highest.
@@ -31,7 +38,7 @@ None.
   that the layer would work too.
 - A file that can't be read or parsed, or is over a limit, has just that one problem. Nothing more is
   read after an order or a schema that has problems.
-- A value that's typed for `suggest` isn't a file, so all of its problems are printed.
+- A value that's typed for `suggest` or `set` isn't a file, so all of its problems are printed.
 - `explain` sorts settings by their names' bytes, a name at a time.
 - A file that starts with a byte-order mark is refused, as tomllib refuses it.
 - No setting is required. Asking about one that no layer sets isn't an error.
@@ -47,3 +54,10 @@ None.
 - Two names for one file, by a symbolic or hard link, are refused, since an edit would reach both.
   `explain` refuses if either name is one of its own layers. If it can't follow another environment's
   name, as when that leads out of the folder, it answers, and warns on standard error.
+- Runs of `set` and `unset` on one folder take turns, even for different files, since one's edit can
+  change whom the other's reaches. A dry run doesn't wait.
+- An unknown name after `--also` is refused even in a dry run, or with nothing to do.
+- The `-` and `+` lines are shown as they are in the file, with nothing escaped. Every line of a value
+  that's replaced is a `-` line.
+- An edit puts a new file in the old one's place, so its folder has to be writable too, and a hard link
+  that the order doesn't list keeps the old text. A link to a folder on the way to the file is followed.
