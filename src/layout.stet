@@ -11,13 +11,29 @@ const scalar_ends = ascii_set(",]\}#\n")
 // A section's `[key]`, or its `[[key]]` if it's an item of an array. Lines are counted from 1.
 pub data Header { key: Key, is_item: Bool, line: Int }
 
+// A part of the text, in bytes.
+pub data Span { start: Size, end: Size }
+
+// Where a table's new first entry goes.
+pub type Opening =
+  | line(Size)          // on a new line here, at the top of the file or right under a header
+  | before_entry(Size)  // in braces, whose first entry starts here
+  | empty_braces(Span)  // in place of the space between them
+
 pub data Place {
+  // The setting's value, if it follows an equals sign.
+  value: Span? = none,
+
   // The sections that make up the setting, in the file's order. Only an array can have any.
   sections: List<Header> = [],
+
+  // What has to go for the setting to be removed, in the file's order.
+  removals: List<Span> = [],
 
   // How many of the key's names lead to the deepest table on its way that has its own header or
   // braces, or 0 if none has. TOML can't reopen a table, so a new line has to be written there.
   depth: Size = 0,
+  opening: Opening = :line(0),
 }
 
 // `path` is the key of what's being scanned, and `place` is the answer so far.
@@ -40,7 +56,7 @@ pub fn find(document: Document, key: [Text]) -> Place {
   }
 
   while search.scanner.skip_to_token() is some(next) {
-    if next == '[' { search.header() } else { search.entry() }
+    if next == '[' { search.header() } else { search.entry_on_its_own_lines() }
   }
 
   search.place
@@ -51,46 +67,93 @@ pub fn Header.written(self) -> Text {
   if @is_item { "[[{key}]]" } else { "[{key}]" }
 }
 
+// Widens a span to whole lines. Its end goes past the next line end, or to the end of the text.
+pub fn whole_lines(source: Str, span: Span) -> Span {
+  Span {
+    start: if source[..span.start].find_last('\n') is some(at) { at + 1 } else { 0 },
+    end: if source[span.end..].find('\n') is some(at) { span.end + at + 1 } else { source.size },
+  }
+}
+
 // Scans `[key]` or `[[key]]`.
 fn Search.header(edit self) {
-  line = @lines.line_at(@scanner.offset())
+  start = @scanner.offset()
   is_item = @scanner.eat_while("[") == "[["
   @path = read_key(edit @scanner)
   @scanner.skip_while("]")
-  @found_table()
-  if @path.starts_with(@key) { @place.sections.push(Header { key: @path, is_item, line }) }
+  line = whole_lines(@scanner.text, Span { start, end: @scanner.offset() })
+  @found_table(:line(line.end))
+  if @path.starts_with(@key) {
+    @place.sections.push(Header { key: @path, is_item, line: @lines.line_at(start) })
+    @place.removals.push(line)
+  }
+}
+
+// Scans an entry that isn't in braces.
+fn Search.entry_on_its_own_lines(edit self) {
+  entry = @entry()
+  lines = whole_lines(@scanner.text, entry)
+
+  // A section goes as far as its last entry, so the blank and comment lines after that stay.
+  if @path.starts_with(@key) { @place.removals[@place.removals.size - 1].end = lines.end }
 }
 
 // Scans `key = value`.
-fn Search.entry(edit self) {
+fn Search.entry(edit self) -> Span {
+  start = @next_token()
   table_depth = @path.size
   @path.append(read_key(edit @scanner))
   if not @scanner.eat("=") { panic("tomllib found a value for each key") }
-  @value()
+  value = @value()
+  if @path == @key { @place.value = value }
   @path.truncate(table_depth)
+  Span { start, end: value.end }
 }
 
-fn Search.value(edit self) {
-  if @scanner.eat_token("\{") {
-    @found_table()
-    while not @scanner.eat_token("}") {
-      @entry()
-      _ = @scanner.eat_token(",")
-    }
-  } else if @scanner.eat_token("[") {
+fn Search.value(edit self) -> Span {
+  start = @next_token()
+  if @scanner.eat("\{") {
+    @braces()
+  } else if @scanner.eat("[") {
     while not @scanner.eat_token("]") {
-      @value()
+      _ = @value()
       _ = @scanner.eat_token(",")
     }
   } else if read_string(edit @scanner) is none {
-    if @scanner.eat_until_one_of(scalar_ends).is_empty() { panic("tomllib found a value here") }
+    scalar = @scanner.eat_until_one_of(scalar_ends).trim_end()
+    if scalar.is_empty() { panic("tomllib found a value here") }
+    return Span { start, end: start + scalar.size }
+  }
+
+  Span { start, end: @scanner.offset() }
+}
+
+// Scans what follows an opening brace.
+fn Search.braces(edit self) {
+  inside = @scanner.offset()
+  first = @next_token()
+  is_empty = @scanner.peek() == '}'
+  @found_table(
+    if is_empty { :empty_braces(Span { start: inside, end: first }) } else { :before_entry(first) }
+  )
+
+  while not @scanner.eat_token("}") {
+    _ = @entry()
+    _ = @scanner.eat_token(",")
   }
 }
 
-fn Search.found_table(edit self) {
+fn Search.found_table(edit self, opening: Opening) {
   if @place.depth < @path.size < @key.size and @key[..@path.size] == @path {
     @place.depth = @path.size
+    @place.opening = opening
   }
+}
+
+// Skips spaces and comments, and returns where the next token starts.
+fn Search.next_token(edit self) -> Size {
+  _ = @scanner.skip_to_token()
+  @scanner.offset()
 }
 
 // Reads a dotted key, and the space after it.
