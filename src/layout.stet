@@ -27,14 +27,19 @@ pub data Place {
   // The sections that make up the setting, in the file's order. Only an array can have any.
   sections: List<Header> = [],
 
-  // What has to go for the setting to be removed, in the file's order.
+  // What has to go for the setting to be removed, in the file's order. That's whole lines, unless
+  // it's in braces.
   removals: List<Span> = [],
+  is_in_braces: Bool = false,
 
   // How many of the key's names lead to the deepest table on its way that has its own header or
   // braces, or 0 if none has. TOML can't reopen a table, so a new line has to be written there.
   depth: Size = 0,
   opening: Opening = :line(0),
 }
+
+// A `key = value`, from the key's first character to the value's last.
+data Entry { span: Span, is_the_setting: Bool }
 
 // `path` is the key of what's being scanned, and `place` is the answer so far.
 type Search {
@@ -92,22 +97,24 @@ fn Search.header(edit self) {
 // Scans an entry that isn't in braces.
 fn Search.entry_on_its_own_lines(edit self) {
   entry = @entry()
-  lines = whole_lines(@scanner.text, entry)
+  lines = whole_lines(@scanner.text, entry.span)
+  if entry.is_the_setting { @place.removals.push(lines) }
 
   // A section goes as far as its last entry, so the blank and comment lines after that stay.
   if @path.starts_with(@key) { @place.removals[@place.removals.size - 1].end = lines.end }
 }
 
 // Scans `key = value`.
-fn Search.entry(edit self) -> Span {
+fn Search.entry(edit self) -> Entry {
   start = @next_token()
   table_depth = @path.size
   @path.append(read_key(edit @scanner))
   if not @scanner.eat("=") { panic("tomllib found a value for each key") }
   value = @value()
-  if @path == @key { @place.value = value }
+  is_the_setting = @path == @key
+  if is_the_setting { @place.value = value }
   @path.truncate(table_depth)
-  Span { start, end: value.end }
+  Entry { span: Span { start, end: value.end }, is_the_setting }
 }
 
 fn Search.value(edit self) -> Span {
@@ -137,9 +144,25 @@ fn Search.braces(edit self) {
     if is_empty { :empty_braces(Span { start: inside, end: first }) } else { :before_entry(first) }
   )
 
+  var previous_end = inside
   while not @scanner.eat_token("}") {
-    _ = @entry()
-    _ = @scanner.eat_token(",")
+    entry = @entry()
+    is_last = not @scanner.eat_token(",")
+    next = @next_token()
+    if entry.is_the_setting {
+      @place.is_in_braces = true
+      @place.removals.push(
+        if not is_last {
+          Span { start: entry.span.start, end: next }
+        } else if entry.span.start == first {
+          Span { start: inside, end: next }  // An only entry leaves `{}`.
+        } else {
+          Span { start: previous_end, end: entry.span.end }
+        }
+      )
+    }
+
+    previous_end = entry.span.end
   }
 }
 

@@ -1,6 +1,6 @@
 // Makes an edit to a file's text, and leaves every other byte as it was.
 import ./documents { Document }
-import ./layout { Span }
+import ./layout { Place, Span }
 import ./toml { Value }
 
 // A line's number is counted from 1, and its text has no line end.
@@ -26,8 +26,18 @@ pub fn set(document: Document, key: [Text], value: Value) -> Rewrite {
     :empty_braces(inside) => splice(source, inside, " {entry} ")
   }
 
-  patches = place.removals.map(lines => Patch { lines, text: "" }) + [addition]
+  patches = removals(source, place) + [addition]
   apply(source, patches.sorted_by(patch => (patch.lines.start, patch.lines.end)))
+}
+
+pub fn unset(document: Document, key: [Text]) -> Rewrite {
+  apply(document.source, removals(document.source, layout.find(document, key)))
+}
+
+fn removals(source: Str, place: Place) -> List<Patch> {
+  place.removals.map(span => {
+    if place.is_in_braces { splice(source, span, "") } else { Patch { lines: span, text: "" } }
+  })
 }
 
 // A new line ends as the file's first one does.

@@ -59,3 +59,30 @@ test "only the lines that a value is on are altered, and they're given whole" {
   expect with_nine("a = \{ c = '''\r\n\u{feff}\u{2028}''', b = [\r\n], d = [\r\n] }\r\n").lines()
     == ["-2 \u{feff}\u{2028}''', b = [", "-3 ], d = [", "+2 \u{feff}\u{2028}''', b = 9, d = ["]
 }
+
+fn without(source: Str) -> Rewrite { unset(documents.parse(source), ["a", "b"]) }
+
+test "a setting goes with its whole lines, and an emptied table keeps its header" {
+  rewrite = without("[a]\r\n# 2\r\n  b = [ # 3\r\n] # 4\r\n\r\n# 6")
+  expect rewrite.text == "[a]\r\n# 2\r\n\r\n# 6"
+  expect rewrite.lines() == ["-3   b = [ # 3", "-4 ] # 4"]
+  expect without("c = 1\na.b = 2").text == "c = 1\n"
+  expect without("a.b = 2\n").text == ""
+}
+
+test "in braces, an entry goes up to the next one, or the last goes back to the previous value" {
+  expect without("a = \{  b = 1 ,\tc = 2 }").text == "a = \{  c = 2 }"
+  expect without("a = \{ c = 1 , b = 2 ,  d = 3 }").text == "a = \{ c = 1 , d = 3 }"
+  expect without("a = \{ c = 1 , b = 2  } # x").text == "a = \{ c = 1  } # x"
+  expect without("a = \{ c = \{ b = 1 }, b = [\n] }").text == "a = \{ c = \{ b = 1 } }"
+}
+
+test "an only entry leaves empty braces" {
+  rewrite = without(each("a = \{b=1} # x\n", "a = \{  b = [\n] } # x\n"))
+  expect rewrite.text == "a = \{} # x\n"
+  expect rewrite.added == [Line { number: 1, text: "a = \{} # x" }]
+}
+
+test "an array's sections are removed, and nothing is added" {
+  expect without("[[a.b]]\nc = 1\n\n# x\n[[a.bc]]\n[[a.b]]").text == "\n# x\n[[a.bc]]\n"
+}
