@@ -6,3 +6,4 @@ foreign src/parser sandboxed per call
 // All that this program may access.
 limits src/main.stet
   may read args
+  may edit $1

@@ -1,5 +1,6 @@
-// Reads a folder of configuration. An environment is loaded whole or not at all, so a file with a
-// problem is never skipped in favor of the layers below it.
+// Reads a folder of configuration, and saves edits. An environment is loaded whole or not at all,
+// so a file with a problem is never skipped in favor of the layers below it.
+import file_changes { Snapshot }
 import io
 import system
 import ./documents { Document, ParseError }
@@ -112,6 +113,27 @@ pub fn Folder.refuse_other_names(self, files: [Text]) -> List<Text> {
   warnings
 }
 
+pub fn Folder.refuse_link(self, file: Str) {
+  stat = io.stat_no_follow(@path_of(file)) catch io.Error(e) {
+    fail broken(file, "can't be read: {e.reason}")
+  }
+
+  if stat?.kind == :link {
+    fail broken(file, "is the file to edit, but is a symbolic link")
+  }
+}
+
+// Saves a layer's new text in one step, if its file still has the text that was read.
+pub fn Folder.replace(self, before: Layer, after: Layer) {
+  as_read = Snapshot { bytes: copy before.document.source.bytes }
+  as_read.replace_if_unchanged(@path_of(before.file), after.document.source) catch io.Error(e) {
+    fail broken(before.file, match e.reason {
+      :changed => "has changed since it was read, so it wasn't edited"
+      else => "can't be written: {e.reason}"
+    })
+  }
+}
+
 fn Folder.path_of(self, file: Str) -> Path {
   @path.inside(file) else fail broken(file, "isn't a path inside the folder")
 }
@@ -159,7 +181,7 @@ fn second_name(file: Str, first: Str) -> Broken {
   broken(file, "is the same file as {first}, and a file can have only one name here")
 }
 
-fn broken(file: Str, message: Str) -> Broken { Broken { problems: ["{file}: {message}"] } }
+pub fn broken(file: Str, message: Str) -> Broken { Broken { problems: ["{file}: {message}"] } }
 
 fn broken_by(file: Str, found: Problems) -> Broken {
   Broken { problems: found.lines().map(line => "{file}: {line}") }

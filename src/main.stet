@@ -1,14 +1,18 @@
 // whoset FOLDER COMMAND
 //
 // Explains which layer of configuration supplied each setting, and which file to edit to change it.
+// It can make that edit too.
 import cli
 import io
-import ./advice
+import ./advice { Advice, Proposal }
 import ./edits
-import ./folder { Broken, Folder, Source, has_all_layers }
+import ./folder { Broken, Folder, Source, broken, has_all_layers }
+import ./layers { Environment, Layer }
 import ./question { BadQuestion, bad_question }
 import ./report
-import ./toml { Key }
+import ./revision
+import ./rewrite
+import ./toml { Key, Value }
 
 // Explains which file set each value in a folder of layered TOML files.
 data Options {
@@ -22,7 +26,15 @@ type Command =
   // show who set a value, a table's values, or all of them
   | explain(environment: Text, key: Text?)
   | suggest(environment: Text, key: Text, value: Text)  // say which file to edit to get a value
+  | set(environment: Text, key: Text, value: Text, Consent)  // make the edit that suggest gives
   | check  // check every environment's files against the schema
+
+data Consent {
+  also: List<Text> = [],  // let the edit change this environment too
+  dry_run: Bool,          // show the edit, and write nothing
+}
+
+Consent is cli.Cli { also as "--also NAME", dry_run as "--dry-run" }
 
 Options is cli.Cli {
   folder as "FOLDER", order as "--order FILE", schema as "--schema FILE", command as "COMMAND"
@@ -35,9 +47,8 @@ fn source(chosen: cli.File?, folder: Path, usual_name: Str) -> Source {
 
 // Returns the environment's position in the order file.
 fn find_environment(config: Folder, name: Str) -> Size {
-  names = config.order.keys()
-  names.find(name) else {
-    known = names.map(each => toml.written_name(each)).join(", ")
+  config.order.position(name) else {
+    known = config.order.keys().map(each => toml.written_name(each)).join(", ")
     fail bad_question("there's no environment named {toml.written_name(name)}, only {known}")
   }
 }
@@ -96,16 +107,74 @@ fn suggest(config: Folder, name: Str, typed_key: Str, typed_value: Str) -> Text 
   found = advice.advise(environments, target, proposal)
     else return report.no_edit_needed(environments[target], proposal)
 
-  // A file that grew past the limits would be refused, and not give the value.
-  layer = environments[target].layer(found.edits[found.best].file)
-  if not layer.document.has_room_for(proposal.key, proposal.value) {
-    fail Broken {
-      problems: ["{layer.file}: is the file to edit, but that may take it over the limits on size"],
-    }
-  }
-
+  layer = layer_to_edit(environments[target], found, proposal)
   proof edits.room_makes_it_safe(layer.document, proposal, config.shape)
   report.suggestion(environments, target, proposal, found)
+}
+
+fn layer_to_edit(environment: Environment, found: Advice, proposal: Proposal) -> read Layer {
+  from environment
+
+  // A file that grew past the limits would be refused, and not give the value.
+  layer = environment.layer(found.edits[found.best].file)
+  if not layer.document.has_room_for(proposal.key, proposal.value) {
+    fail broken(layer.file, "is the file to edit, but that may take it over the limits on size")
+  }
+
+  layer
+}
+
+fn set(config: Folder, name: Str, typed_key: Str, typed_value: Str, consent: Consent) -> Text {
+  target = find_environment(config, name)
+  for other in consent.also { _ = find_environment(config, other) }
+  proposal = question.read_proposal(typed_key, typed_value, config.shape)
+  environments = config.load(config.order)
+  found = advice.advise(environments, target, proposal)
+    else return report.no_edit_needed(environments[target], proposal)
+
+  layer = layer_to_edit(environments[target], found, proposal)
+  make_edit(config, environments, target, layer, proposal.key, proposal.value, consent)
+}
+
+// Gives `value` to `key` in one of the target's layers, or removes the setting if that's none.
+fn make_edit(
+  config: Folder,
+  before: [Environment],
+  target: Size,
+  layer: Layer,
+  key: [Text],
+  value: Value?,
+  consent: Consent,
+) -> Text {
+  config.refuse_link(layer.file)
+  rewritten = if value is some(wanted) {
+    rewrite.set(layer.document, key, wanted)
+  } else {
+    rewrite.unset(layer.document, key)
+  }
+
+  edited = Frozen.of(revision.reload(layer, rewritten.text, key, value, config.shape) catch e {
+    fail broken(layer.file, "wasn't edited, since its new text {e.reason}")
+  })
+
+  after = revision.with_layer(before, edited)
+  affected = revision.affected(before, after, key)
+  output = report.edited_lines(layer.file, rewritten, consent.dry_run)
+    + report.changes(before, after, affected, key)
+  if consent.dry_run { return output }
+
+  require_consent(before, affected.filter(at => at != target), consent.also)
+  config.replace(layer, edited.value)
+  output
+}
+
+fn require_consent(environments: [Environment], others: [Size], also: [Text]) {
+  named = Set.of(also)
+  left_out = others.filter(at => not named.has(environments[at].name))
+  if not left_out.is_empty() {
+    names = report.names(environments, left_out)
+    fail bad_question("the edit would also change {names}, so name each with --also")
+  }
 }
 
 fn check(config: Folder) -> Text {
@@ -124,6 +193,7 @@ fn answer(options: Options) -> Text {
   match options.command {
     :explain(name, key) => explain(config, name, key)
     :suggest(name, key, value) => suggest(config, name, key, value)
+    :set(name, key, value, consent) => set(config, name, key, value, consent)
     :check => check(config)
   }
 }
@@ -137,7 +207,7 @@ fn main() -> u8 {
   options = cli.read<Options>("whoset") catch e { return cli.report(e) }
   output = answer(options) catch e {
     return match e {
-      Broken(broken) => complain(1, broken.problems)
+      Broken(files) => complain(1, files.problems)
       BadQuestion(bad) => complain(2, bad.problems)
     }
   }

@@ -3,6 +3,7 @@ import ./advice { Advice, Edit, Proposal }
 import ./layers { Environment, Layer, outcome }
 import ./layout
 import ./order { Order }
+import ./rewrite { Rewrite }
 import ./toml { Key, assignment }
 
 const array_rule = "arrays are replaced whole, so no items come from lower layers"
@@ -136,16 +137,17 @@ fn side_effects(environments: [Environment], best: Edit, key: [Text]) -> Text {
 fn current_values(environments: [Environment], positions: [Size], key: [Text]) -> Text {
   var output = ""
   for _, group in positions.group_by(at => source_file(environments[at], key)) {
-    now = if environments[group[0]].history(key) is some(history) {
-      "{history.winner.value.written()} from {history.winner.file}"
-    } else {
-      "unset"
-    }
-
-    output.add("  {names(environments, group)} (now {now})\n")
+    output.add(
+      "  {names(environments, group)} (now {value_and_source(environments[group[0]], key)})\n"
+    )
   }
 
   output
+}
+
+fn value_and_source(environment: Environment, key: [Text]) -> Text {
+  history = environment.history(key) else return "unset"
+  "{history.winner.value.written()} from {history.winner.file}"
 }
 
 fn source_file(environment: Environment, key: [Text]) -> Text? {
@@ -192,6 +194,33 @@ fn summary(environments: [Environment], other: Edit) -> Text {
   if effects.is_empty() { "affect no other environment" } else { effects.join(", and ") }
 }
 
-fn names(environments: [Environment], positions: [Size]) -> Text {
+pub fn edited_lines(file: Str, rewritten: Rewrite, is_dry_run: Bool) -> Text {
+  var output = "{if is_dry_run { "Would edit" } else { "Edited" }} {file}:\n"
+  for line in rewritten.removed { output.add("  -{line.number}: {line.text}\n") }
+  for line in rewritten.added { output.add("  +{line.number}: {line.text}\n") }
+  output
+}
+
+// Environments with the same source before, and the same source after, share a line.
+pub fn changes(before: [Environment], after: [Environment], affected: [Size], key: [Text]) -> Text {
+  var output = "\n{toml.written_key(key)} changes in:\n"
+  groups = affected.group_by(at => (source_file(before[at], key), source_file(after[at], key)))
+  for _, group in groups {
+    was = value_and_source(before[group[0]], key)
+    output.add("  {names(before, group)}: {was} -> {value_and_source(after[group[0]], key)}\n")
+  }
+
+  if affected.any(at => has_array(before[at], key) or has_array(after[at], key)) {
+    output.add("  ({array_rule})\n")
+  }
+
+  output
+}
+
+fn has_array(environment: Environment, key: [Text]) -> Bool {
+  environment.source(key) is some(source) and source.setting(key) is some(:array(_))
+}
+
+pub fn names(environments: [Environment], positions: [Size]) -> Text {
   positions.map(at => toml.written_name(environments[at].name)).join(", ")
 }
