@@ -27,6 +27,7 @@ type Command =
   | explain(environment: Text, key: Text?)
   | suggest(environment: Text, key: Text, value: Text)  // say which file to edit to get a value
   | set(environment: Text, key: Text, value: Text, Consent)  // make the edit that suggest gives
+  | unset(environment: Text, key: Text, Consent)  // remove a setting from the file that set it
   | check  // check every environment's files against the schema
 
 data Consent {
@@ -136,6 +137,17 @@ fn set(config: Folder, name: Str, typed_key: Str, typed_value: Str, consent: Con
   make_edit(config, environments, target, layer, proposal.key, proposal.value, consent)
 }
 
+fn unset(config: Folder, name: Str, typed_key: Str, consent: Consent) -> Text {
+  target = find_environment(config, name)
+  for other in consent.also { _ = find_environment(config, other) }
+  key = question.read_setting_key(typed_key, config.shape)
+  environments = config.load(config.order)
+  layer =
+    environments[target].source(key) else return report.nothing_to_unset(environments[target], key)
+
+  make_edit(config, environments, target, layer, key, none, consent)
+}
+
 // Gives `value` to `key` in one of the target's layers, or removes the setting if that's none.
 fn make_edit(
   config: Folder,
@@ -194,6 +206,7 @@ fn answer(options: Options) -> Text {
     :explain(name, key) => explain(config, name, key)
     :suggest(name, key, value) => suggest(config, name, key, value)
     :set(name, key, value, consent) => set(config, name, key, value, consent)
+    :unset(name, key, consent) => unset(config, name, key, consent)
     :check => check(config)
   }
 }

@@ -35,15 +35,21 @@ pub fn read_key(typed: Str, shape: Shape) -> Key {
   key
 }
 
+pub fn read_setting_key(typed: Str, shape: Shape) -> Key {
+  key = read_key(typed, shape)
+  if shape.at(key) is some(:table(_)) {
+    fail bad_question("{toml.written_key(key)} is a table, so name one of the settings in it")
+  }
+
+  key
+}
+
 // Reads a value for one setting, and holds it to the same schema and limits as a file.
 pub fn read_proposal(typed_key: Str, typed_value: Str, shape: Shape) -> Proposal {
   claim if succeeds { edits.is_valid(result, shape) }
 
-  key = read_key(typed_key, shape)
+  key = read_setting_key(typed_key, shape)
   name = toml.written_key(key)
-  if shape.at(key) is some(:table(_)) {
-    fail bad_question("{name} is a table, so name one of the settings in it")
-  }
 
   // A shell strips quotes, so a string may come without them.
   text = exact_text(typed_value)

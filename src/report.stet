@@ -71,6 +71,11 @@ pub fn no_edit_needed(environment: Environment, proposal: Proposal) -> Text {
   "No edit is needed: {goal(environment, proposal)} already, set by {source.file}.\n"
 }
 
+pub fn nothing_to_unset(environment: Environment, key: [Text]) -> Text {
+  name = toml.written_name(environment.name)
+  "No edit is needed: no layer sets {toml.written_key(key)} in {name}.\n"
+}
+
 pub fn suggestion(
   environments: [Environment],
   target: Size,
