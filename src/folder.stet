@@ -113,6 +113,12 @@ pub fn Folder.refuse_other_names(self, files: [Text]) -> List<Text> {
   warnings
 }
 
+// Waits for other runs that edit this folder. A lock on just one file wouldn't do, since whom an
+// edit reaches depends on the other layers.
+pub fn Folder.lock(self) -> io.Lock {
+  io.lock("{@path}/") catch io.Error(e) { fail broken(e.path, "can't be locked: {e.reason}") }
+}
+
 pub fn Folder.refuse_link(self, file: Str) {
   stat = io.stat_no_follow(@path_of(file)) catch io.Error(e) {
     fail broken(file, "can't be read: {e.reason}")
@@ -129,6 +135,7 @@ pub fn Folder.replace(self, before: Layer, after: Layer) {
   as_read.replace_if_unchanged(@path_of(before.file), after.document.source) catch io.Error(e) {
     fail broken(before.file, match e.reason {
       :changed => "has changed since it was read, so it wasn't edited"
+      :other => "may or may not have been edited, since the disk failed"
       else => "can't be written: {e.reason}"
     })
   }

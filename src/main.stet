@@ -194,6 +194,13 @@ fn check(config: Folder) -> Text {
   "Checked {environments.size.with_noun("environment", "environments")}, and found no problems.\n"
 }
 
+fn Command.may_write(self) -> Bool {
+  match self {
+    :set(_, _, _, consent) | :unset(_, _, consent) => not consent.dry_run
+    :explain(_, _) | :suggest(_, _, _) | :check => false
+  }
+}
+
 fn answer(options: Options) -> Text {
   path = options.folder.path()
   config = Folder.open(
@@ -202,6 +209,7 @@ fn answer(options: Options) -> Text {
     source(options.schema, path, "schema.toml"),
   )
 
+  _lock: io.Lock? = if options.command.may_write() { config.lock() } else { none }
   match options.command {
     :explain(name, key) => explain(config, name, key)
     :suggest(name, key, value) => suggest(config, name, key, value)

@@ -2,6 +2,7 @@
 import server/scenarios {
   CommandResult, read_file, remove_file, run_command, start_command, write_file,
 }
+import sim
 import ./parser { Node, Parser }
 
 const order_file = """
@@ -792,5 +793,70 @@ test "unset refuses a table, an unknown name, or any broken environment" with sc
     expect run_command("c unset dev log.level")
       == refused(1, ["production.toml: can't be read: no such file or folder"])
     expect read_file("c/dev.toml") == "log.level = 'debug'\n"
+  })
+}
+
+fn write_two_layers() {
+  write_folder("prod = ['base.toml', 'app.toml']\nstaging = ['base.toml']", [
+    ("base.toml", "http.timeout = 30\n"),
+    ("app.toml", "http.timeout = 5\n"),
+  ])
+}
+
+// The second command edits the same file, or one that the first would uncover.
+test "two runs at once do what they would one after the other" with scenarios {
+  set_time_limit(120s)
+  with_tool(() => {
+    write_two_layers()
+    scenarios.check_concurrent(
+      "c unset prod http.timeout",
+      each("c set prod hosts []", "c set staging http.timeout 7"),
+    )
+  })
+}
+
+test "a kill, a power loss or a failing disk leaves the old text or the new" with scenarios {
+  set_time_limit(120s)
+  with_tool(() => {
+    write_folder("prod = ['app.toml']", [("app.toml", "hosts = []\nhttp.timeout = 5\n")])
+
+    // A second run that has nothing to do writes nothing, so it can't make up for a failed sync.
+    scenarios.check_all_or_nothing("c unset prod http.timeout", second_run_lasts: false)
+  })
+}
+
+test "a file that's changed after it was read isn't edited" with scenarios {
+  set_time_limit(120s)
+  with_tool(() => {
+    var refusals = 0
+    for operation in 1..1000 {
+      write_two_layers()
+      (result, by_hand) = sim.pause_at_file_operation(
+        operation,
+        1m,
+        () => run_command("c unset prod http.timeout"),
+        _ => write_file("c/app.toml", "hosts = []\nhttp.timeout = 5\n"),
+      )
+
+      if by_hand is none { break }
+      if result.exit_code != 0 {
+        expect result
+          == refused(1, ["app.toml: has changed since it was read, so it wasn't edited"])
+        expect read_file("c/app.toml") == "hosts = []\nhttp.timeout = 5\n"
+        refusals += 1
+      }
+    }
+
+    expect refusals > 0
+  })
+}
+
+test "a file that can't be written is named" with scenarios {
+  with_tool(() => {
+    write_two_layers()
+    scenarios.main_host().edit_disk(disk => disk.free_bytes = 0)
+    expect run_command("c set prod http.timeout 7")
+      == refused(1, ["app.toml: can't be written: the disk is full"])
+    expect read_file("c/app.toml") == "http.timeout = 5\n"
   })
 }
