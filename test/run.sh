@@ -45,3 +45,32 @@ expect 1 "b.toml: can't be read" c check
 rm c/b.toml
 mkfifo c/b.toml
 expect 1 "b.toml: can't be read" c check
+
+rm c/b.toml
+ln -s target.toml c/b.toml
+expect 1 'b.toml: is the file to edit, but is a symbolic link' c set two timeout 6
+expect 1 'b.toml: is the file to edit, but is a symbolic link' c unset two timeout --dry-run
+[ -L c/b.toml ]
+cmp c/target.toml outside.toml
+
+chmod 640 c/a.toml
+expect 0 'Edited a.toml' c set one timeout 6
+[ "$(ls -l c/a.toml | cut -c 1-10)" = -rw-r----- ]
+
+# Root may write any file.
+if [ "$(id -u)" != 0 ]; then
+  chmod 440 c/a.toml
+  expect 1 "a.toml: can't be written" c set one timeout 7
+fi
+
+# A link to a folder isn't a link to the file.
+mkdir c/sub
+cp outside.toml c/sub/a.toml
+ln -s sub c/linked
+echo 'one = ["linked/a.toml"]' > order.toml
+expect 0 'Edited linked/a.toml' c --order order.toml unset one timeout
+[ ! -s c/sub/a.toml ]
+
+# A link that the command line names is followed, even out of the folder.
+ln -s ../order.toml c/chosen.toml
+expect 0 'Checked 1 environment' c --order c/chosen.toml check
