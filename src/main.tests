@@ -815,13 +815,35 @@ test "two runs at once do what they would one after the other" with scenarios {
   })
 }
 
-test "a kill, a power loss or a failing disk leaves the old text or the new" with scenarios {
-  set_time_limit(120s)
+// The next test runs the tool hundreds of times, so this stands in for Python. It knows that test's
+// order file, and `motd = "…"`.
+shared type MotdParser {}
+
+MotdParser is Parser {
+  fn parse(self, source: Str) -> Parser.parse {
+    if source == "prod = ['app.toml']" {
+      return :ok([:table(["prod"]), :array(1), string_node("app.toml")])
+    }
+
+    if source.strip_prefix(`motd = "`) is some(rest) and rest.strip_suffix(`"`) is some(text) {
+      return :ok([:table(["motd"]), string_node(text)])
+    }
+
+    :failed(parser.Rejected { message: "the test didn't write this" })
+  }
+}
+
+test "a kill, a power loss or a failing disk leaves the old text or the new"
+    with scenarios, Parser = MotdParser {} {
   with_tool(() => {
-    write_folder("prod = ['app.toml']", [("app.toml", "hosts = []\nhttp.timeout = 5\n")])
+    write_folder("prod = ['app.toml']", [
+      ("schema.toml", `motd = "string"`),
+      ("app.toml", `motd = "old"`),
+    ])
 
     // A second run that has nothing to do writes nothing, so it can't make up for a failed sync.
-    scenarios.check_all_or_nothing("c unset prod http.timeout", second_run_lasts: false)
+    scenarios.check_all_or_nothing("c set prod motd new", second_run_lasts: false)
+    expect run_command("c set prod motd newer").stdout.starts_with("Edited")
   })
 }
 
