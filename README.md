@@ -1,8 +1,8 @@
 # Who Set This Value
 
 `whoset` explains which layer of TOML configuration supplied each setting, what it overrode, and
-which file to edit to change it. It never writes to your files. Python's tomllib parses them, in a
-sandbox.
+which file to edit to change it. `set` and `unset` make the edit for you, and no other command writes.
+Python's tomllib parses the files, in a sandbox.
 
 Build it with `stet build`, which needs Python 3.11 and a C compiler. The program is tmp/main, and
 needs tmp/main.foreign beside it.
@@ -34,7 +34,43 @@ Checked 4 environments, and found no problems.
 Give `explain` a table's name to see all that's in it, or no key to see everything. Keys and values
 are written as in TOML, but a string needs no quotes. Put `--` before a value such as `-x` or `-inf`.
 The exit code is 1 for a problem in the files, 2 for a mistake in the question, and 3 if the output
-couldn't be written.
+couldn't be written, in which case an edit has still been made.
+
+## Making the edit
+
+```console
+$ tmp/main example set staging http.timeout 20 --also preview
+Edited cloud.toml:
+  -2: timeout = 10
+  +2: timeout = 20
+
+http.timeout changes in:
+  staging, preview: 10 from cloud.toml -> 20 from cloud.toml
+```
+
+`set ENVIRONMENT KEY VALUE` makes the edit that `suggest` gives, and refuses whatever it refuses.
+`unset ENVIRONMENT KEY` removes one setting from the file that's its source, even a full file. With
+nothing to do, both say so and exit with 0. The `-` lines are numbered as before the edit, and the `+`
+lines as after it.
+
+Name each other environment whose value or source changes with `--also NAME`, or the run is refused with
+exit code 2. `--dry-run` shows the answer, writes nothing and needs no `--also`.
+
+The file is replaced in one step, and keeps its permissions. If it's a symbolic link, can't be written,
+or has changed since it was read, the run is refused with exit code 1. Runs on one folder take turns, but
+a change that another program makes in the instant before the save can be lost. If the disk fails during
+the save, the message says that the file may have been edited.
+
+In the file's text:
+
+- A change replaces just the value. New keys and values are spelled as in the answers.
+- A new line goes where the next section says, unindented. It ends as the file's first line did, or else
+  with LF. A header just above it that has no line end gets the same.
+- In braces, `key = value, ` goes just before the first entry. Empty braces become `{ key = value }`.
+- Removing `key = value` takes its whole lines, with their comments. In braces, it takes everything up to
+  the next entry or, for the last, back to the previous value. An only entry leaves `{}`. An emptied
+  table keeps its header.
+- An array's sections are removed as below, but blank and comment lines at a section's end stay.
 
 ## Adding a setting
 
@@ -90,7 +126,7 @@ A file may have 1 MiB, 100,000 values, 32 levels of nesting, and 1,000 bytes in 
 Parsing it may take 30 seconds and 1 GiB, and may return 4 MiB (4,194,304 bytes) of names and values,
 which only a faulty parser would reach. A file at those limits on size takes about a second.
 
-`suggest` refuses, with exit code 1, if the best layer may be too full, and doesn't fall back on
+`suggest` and `set` refuse, with exit code 1, if the best layer may be too full, and don't fall back on
 another. That file needs room within its 1 MiB for the whole `key = value` and 13 more bytes, and within
 its 100,000 values for the new ones and for each table in the key. What the edit would remove isn't
 taken off, so even one that would shrink a full file is refused.
