@@ -1,4 +1,5 @@
-// What an edit does to a file. This is only for proofs, since the program never writes one.
+// What a suggested edit does to a file's values. This is only for proofs: rewrite.stet makes the
+// edit.
 import ./advice { Proposal }
 import ./documents { Document, is_within, is_within_limits, max_depth, max_key_bytes, total_values }
 import ./schema { Shape, fits, shape_at }

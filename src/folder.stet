@@ -130,7 +130,7 @@ pub fn Folder.refuse_link(self, file: Str) {
 }
 
 // Saves a layer's new text in one step, if its file still has the text that was read.
-pub fn Folder.replace(self, before: Layer, after: Layer) {
+pub fn Folder.replace(self, before: Layer, after: Frozen<Layer>) {
   as_read = Snapshot { bytes: copy before.document.source.bytes }
   as_read.replace_if_unchanged(@path_of(before.file), after.document.source) catch io.Error(e) {
     fail broken(before.file, match e.reason {

@@ -133,11 +133,11 @@ pub fn Environment.keys(self, prefix: [Text]) -> List<Key> {
 }
 
 // Says that `key` names a setting in `value`, which is itself at `place`.
-spec fn has_setting(value: Value, place: [Text], key: [Text]) -> Bool {
+pub spec fn has_setting(value: Value, place: [Text], key: [Text]) -> Bool {
   place.is_prefix_of(key) and setting_at(value, key[place.size..]) is not none
 }
 
-proof fn setting_is_in_an_entry(value: Value, place: [Text], key: [Text]) {
+pub proof fn setting_is_in_an_entry(value: Value, place: [Text], key: [Text]) {
   claim has_setting(value, place, key)
     == if value is :table(entries) {
       any name, entry in entries { has_setting(entry, place + [name], key) }

@@ -12,6 +12,7 @@ import ./question { BadQuestion, bad_question }
 import ./report
 import ./revision
 import ./rewrite
+import ./schema
 import ./toml { Key, Value }
 
 // Explains which file set each value in a folder of layered TOML files.
@@ -151,13 +152,29 @@ fn unset(config: Folder, name: Str, typed_key: Str, consent: Consent) -> Text {
 // Gives `value` to `key` in one of the target's layers, or removes the setting if that's none.
 fn make_edit(
   config: Folder,
-  before: [Environment],
+  environments: [Environment],
   target: Size,
   layer: Layer,
   key: [Text],
   value: Value?,
   consent: Consent,
 ) -> Text {
+  // What's saved loads, and differs from what was read in just this setting.
+  claim before Folder.replace(_, was, now) {
+    identical(was, layer)
+      and schema.fits(now.document.root, config.shape)
+      and revision.is_revision(was, now.value, key, value)
+  }
+
+  // Nobody is surprised: any other environment was named, or keeps its value and its source.
+  claim before Folder.replace(_, _, now) {
+    every at, other in environments {
+      at == target
+        or consent.also.has(other.name)
+        or revision.is_undisturbed(other.layers, revision.layers_after(other.layers, now), key)
+    }
+  }
+
   config.refuse_link(layer.file)
   rewritten = if value is some(wanted) {
     rewrite.set(layer.document, key, wanted)
@@ -169,18 +186,22 @@ fn make_edit(
     fail broken(layer.file, "wasn't edited, since its new text {e.reason}")
   })
 
-  after = revision.with_layer(before, edited)
-  affected = revision.affected(before, after, key)
+  after = revision.with_layer(environments, edited)
+  affected = revision.affected(environments, after, key)
   output = report.edited_lines(layer.file, rewritten, consent.dry_run)
-    + report.changes(before, after, affected, key)
+    + report.changes(environments, after, affected, key)
   if consent.dry_run { return output }
 
-  require_consent(before, affected.filter(at => at != target), consent.also)
-  config.replace(layer, edited.value)
+  require_consent(environments, affected.filter(at => at != target), consent.also)
+  config.replace(layer, edited)
   output
 }
 
 fn require_consent(environments: [Environment], others: [Size], also: [Text]) {
+  claim if succeeds {
+    every at in others { also.has(environments[at].name) }
+  }
+
   named = Set.of(also)
   left_out = others.filter(at => not named.has(environments[at].name))
   if not left_out.is_empty() {
@@ -202,6 +223,19 @@ fn Command.may_write(self) -> Bool {
 }
 
 fn answer(options: Options) -> Text {
+  // Only a real run of `set` or `unset` writes, to one file, and only once it has had its turn.
+  claim never uses files except [files.read, Folder.lock, Folder.replace]
+  claim Folder.replace.calls.size <= 1
+  claim before Folder.replace(_, _, _) {
+    Folder.lock returned _ and match options.command {
+      :set(_, _, _, consent) | :unset(_, _, consent) => not consent.dry_run
+      else => false
+    }
+  }
+
+  // Nothing is refused after the file has been saved.
+  claim if fails { Folder.replace never returned _ }
+
   path = options.folder.path()
   config = Folder.open(
     path,

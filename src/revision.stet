@@ -1,16 +1,56 @@
 // Works out what an edit would do. The new text is parsed again, and everything is judged by what
 // it really holds, so a slip in rewrite.stet can't reach the disk.
 import ./documents
-import ./layers { Environment, Layer }
+import ./layers { Environment, Layer, has_setting, outcome }
 import ./problems { Problems }
 import ./schema { Shape }
-import ./toml { Value }
+import ./toml { Key, Value, is_same, setting_at }
 
 pub data BadEdit { reason: Text }
+
+spec fn are_same(one: Value?, another: Value?) -> Bool {
+  ours = one else return another is none
+  another is some(theirs) and is_same(ours, theirs)
+}
+
+// Says that `another` has each of the settings in `one`, but for the one at `key`.
+spec fn keeps_settings(one: Value, another: Value, key: [Text]) -> Bool {
+  every other: Key {
+    other == key
+      or setting_at(one, other) is none
+      or are_same(setting_at(one, other), setting_at(another, other))
+  }
+}
+
+// Says that the file gives `value` to `key`, or doesn't set it if that's none, and that no other
+// setting was lost, changed or added.
+pub spec fn is_revision(before: Layer, after: Layer, key: [Text], value: Value?) -> Bool {
+  after.file == before.file
+    and are_same(setting_at(after.document.root, key), value)
+    and keeps_settings(before.document.root, after.document.root, key)
+    and keeps_settings(after.document.root, before.document.root, key)
+}
+
+// An environment's layers, once `edited` has taken its file's place.
+pub spec fn layers_after(layers: [Frozen<Layer>], edited: Frozen<Layer>) -> [Frozen<Layer>] {
+  layers.map(layer => if layer.file == edited.file { edited } else { layer })
+}
+
+// Says that the key has the same value, from the same file, or that neither sets it.
+pub spec fn is_undisturbed(before: [Frozen<Layer>], after: [Frozen<Layer>], key: [Text]) -> Bool {
+  was = outcome(before, key) else return outcome(after, key) is none
+  outcome(after, key) is some(now) and was.file == now.file and is_same(was.value, now.value)
+}
 
 // Loads a layer's new text, which has to differ from the old in just this: it gives `value` to
 // `key`, or doesn't set it if that's none.
 pub fn reload(before: Layer, text: Str, key: [Text], value: Value?, shape: Shape) -> Layer {
+  claim if succeeds {
+    result.document.source == text
+      and schema.fits(result.document.root, shape)
+      and is_revision(before, result, key, value)
+  }
+
   document = documents.parse(text) catch e { fail BadEdit { reason: e.message() } }
   after = Layer { file: before.file, document }
 
@@ -28,22 +68,59 @@ pub fn reload(before: Layer, text: Str, key: [Text], value: Value?, shape: Shape
 }
 
 fn are_equal(one: read Value?, another: read Value?) -> Bool {
+  claim result == are_same(one, another)
+
   ours = one else return another is none
   another is some(theirs) and ours.equals(theirs)
 }
 
 // Says whether `layer` has each setting in `value`, which is at `place`, but for the one at `key`.
 fn are_kept(value: Value, place: [Text], layer: Layer, key: [Text]) -> Bool {
-  :table(entries) = value else return place == key or are_equal(value, layer.setting(place))
-  for name, entry in entries {
-    if not are_kept(entry, place + [name], layer, key) { return false }
+  claim if result {
+    every other: Key {
+      other == key or not has_setting(value, place, other) or is_kept(value, place, layer, other)
+    }
+  }
+
+  if value is :table(entries) {
+    for name, entry in entries {
+      invariant every done, its_value in entries {
+        _rest.has(done) or every other: Key {
+          other == key
+            or not has_setting(its_value, place + [done], other)
+            or is_kept(its_value, place + [done], layer, other)
+        }
+      }
+
+      if not are_kept(entry, place + [name], layer, key) { return false }
+    }
+  } else if place != key and not are_equal(value, layer.setting(place)) {
+    return false
+  }
+
+  prove every other: Key {
+    other == key or not has_setting(value, place, other) or is_kept(value, place, layer, other)
+  } by {
+    layers.setting_is_in_an_entry(value, place, other)
+    if place.is_prefix_of(other) and other.size > place.size {
+      toml.follow_in_parts(value, other[place.size..], 1)
+    }
   }
 
   true
 }
 
+spec fn is_kept(value: Value, place: [Text], layer: Layer, key: [Text]) -> Bool {
+  place.size <= key.size
+    and are_same(setting_at(value, key[place.size..]), setting_at(layer.document.root, key))
+}
+
 // Returns the environments as they are once `edited` has taken its file's place.
 pub fn with_layer(environments: [Environment], edited: Frozen<Layer>) -> List<Environment> {
+  claim result.size == environments.size and every at, environment in environments {
+    identical(result[at].layers, layers_after(environment.layers, edited))
+  }
+
   environments.map(environment => Environment {
     name: environment.name,
     layers: environment.layers.map(layer => if layer.file == edited.file { edited } else { layer }),
@@ -54,6 +131,10 @@ pub fn with_layer(environments: [Environment], edited: Frozen<Layer>) -> List<En
 pub fn affected(before: [Environment], after: [Environment], key: [Text]) -> List<Size> {
   require before.size == after.size
 
+  claim every at in 0..before.size {
+    result.has(at) == not is_undisturbed(before[at].layers, after[at].layers, key)
+  }
+
   var positions = List<Size>()
   for at, environment in before {
     if not is_unchanged(environment, after[at], key) { positions.push(at) }
@@ -63,6 +144,8 @@ pub fn affected(before: [Environment], after: [Environment], key: [Text]) -> Lis
 }
 
 fn is_unchanged(before: Environment, after: Environment, key: [Text]) -> Bool {
+  claim result == is_undisturbed(before.layers, after.layers, key)
+
   was = before.source(key) else return after.source(key) is none
   after.source(key) is some(now)
     and was.file == now.file
