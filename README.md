@@ -149,6 +149,14 @@ names to be different files. Only the second says anything about the text of an 
 - **The edited file.** Once the suggested file has the value, it still fits the schema, none of its
   other settings has changed, and it's within the limits on values, depth and keys. It's within
   1 MiB too, if its text grew by at most the whole `key = value` and 13 bytes.
+- **What's saved.** `set` and `unset` only save a text that parses within the limits and fits the schema,
+  in which your setting has the new value or is gone, and no other is lost, changed or added. That's
+  checked on every edit, by parsing the new text. The environment that you named then has the value that
+  you set or, after `unset`, what its other layers give.
+- **Consent.** Nothing is saved unless each other environment in the order was named with `--also`, or
+  keeps that setting's value and source. This goes by the files as they were read.
+- **Writing.** Only `set` and `unset` write, never in a dry run, and at most one file, after taking the
+  folder's lock. A run whose save succeeded isn't then refused.
 - **Loading.** The order has just the environments and files that its file lists, and the schema has
   just the names and types that its file gives. `explain` and `suggest` answer for the environment that
   you named, and only if it has every file that its order lists, in that order, and all of them fit
@@ -169,13 +177,18 @@ names to be different files. Only the second says anything about the text of an 
 - Everything about the text of an edit: how a key or a value is written, which sections to remove,
   where a new line goes, that the file then parses to the values that the proofs expect, and that the
   line is no longer than they allow.
-- The rest of the answers' text, such as the lines for overridden values, affected environments and
-  other layers. Also that listings are sorted, and which layer gets a tie.
+- That `set` picks the same file as `suggest`, and that an edit leaves every other byte as it was.
+- Saving: that the file keeps its permissions, that a link or a changed file is refused, that a killed
+  run leaves the old text or the new, and that two runs at once do what they would in turn.
+- The rest of the answers' text, such as the lines for overridden values, affected environments, other
+  layers and an edit's `-` and `+` lines. Also that listings are sorted, and which layer gets a tie.
 
 Beside the tests in src/, these run the built program:
 
 - test/model.py compares it with a separate model on random folders, which have every type, names
   that need quotes, and `"*"` in their schemas. It makes each suggested edit to the file's text.
+- test/editing.py runs `set` and `unset` on such folders, and compares the files and the answers with
+  the model's.
 - test/faults.py breaks, removes, mistypes or misspells layers of such folders, and checks that just
   the answers that depend on them are refused.
 - test/problems.py plants up to 1,200 problems in each file, and checks that each is printed or counted.

@@ -18,7 +18,7 @@ pub data Advice { edits: List<Edit>, best: Size }
 type Effect = unaffected | changed | taken_over
 
 // What the layers would end up with, if `file` had the proposed value.
-spec fn outcome_after(layers: [Frozen<Layer>], file: Str, proposal: Proposal) -> Origin? {
+pub spec fn outcome_after(layers: [Frozen<Layer>], file: Str, proposal: Proposal) -> Origin? {
   top = layers.last() else return none
   if top.file == file { return Origin { file: top.file, value: proposal.value } }
   if top.setting(proposal.key) is some(value) { return Origin { file: top.file, value } }
@@ -49,7 +49,7 @@ pub proof fn prediction_comes_true(
   }
 }
 
-spec fn works(environment: Environment, file: Str, proposal: Proposal) -> Bool {
+pub spec fn works(environment: Environment, file: Str, proposal: Proposal) -> Bool {
   outcome_after(environment.layers, file, proposal) is some(after)
     and after.file == file
     and identical(after.value, proposal.value)

@@ -130,10 +130,18 @@ pub fn Folder.refuse_link(self, file: Str) {
 }
 
 // Saves a layer's new text in one step, if its file still has the text that was read.
-pub fn Folder.replace(self, before: Layer, after: Frozen<Layer>) {
-  as_read = Snapshot { bytes: copy before.document.source.bytes }
-  as_read.replace_if_unchanged(@path_of(before.file), after.document.source) catch io.Error(e) {
-    fail broken(before.file, match e.reason {
+pub fn Folder.replace(self, was: Layer, now: Frozen<Layer>) {
+  claim before Snapshot.replace_if_unchanged(seen, _, saved, _) {
+    seen.bytes is some(expected)
+      and expected == was.document.source.bytes
+      and saved == now.document.source.bytes
+  }
+
+  claim if succeeds { Snapshot.replace_if_unchanged returned _ }
+
+  as_read = Snapshot { bytes: copy was.document.source.bytes }
+  as_read.replace_if_unchanged(@path_of(was.file), now.document.source) catch io.Error(e) {
+    fail broken(was.file, match e.reason {
       :changed => "has changed since it was read, so it wasn't edited"
       :other => "may or may not have been edited, since the disk failed"
       else => "can't be written: {e.reason}"

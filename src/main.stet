@@ -126,7 +126,23 @@ fn layer_to_edit(environment: Environment, found: Advice, proposal: Proposal) ->
   layer
 }
 
+spec fn is_whole_order(all: [Environment], config: Folder) -> Bool {
+  all.size == config.order.size and every at, entry in config.order.entry_list() {
+    all[at].name == entry.key and has_all_layers(all[at], entry.value, config.shape)
+  }
+}
+
 fn set(config: Folder, name: Str, typed_key: Str, typed_value: Str, consent: Consent) -> Text {
+  // The edit is to a file where the value wins, for the environment that was named.
+  claim before make_edit(_, all, at, chosen, key, value, _) {
+    is_whole_order(all, config)
+      and all[at].name == name
+      and last question.read_proposal(_, _, _) returned wanted
+      and key == wanted.key
+      and identical(value, wanted.value)
+      and advice.works(all[at], chosen.file, wanted)
+  }
+
   target = find_environment(config, name)
   for other in consent.also { _ = find_environment(config, other) }
   proposal = question.read_proposal(typed_key, typed_value, config.shape)
@@ -139,6 +155,15 @@ fn set(config: Folder, name: Str, typed_key: Str, typed_value: Str, consent: Con
 }
 
 fn unset(config: Folder, name: Str, typed_key: Str, consent: Consent) -> Text {
+  // The setting is removed from its source, in the environment that was named.
+  claim before make_edit(_, all, at, chosen, removed, value, _) {
+    is_whole_order(all, config)
+      and all[at].name == name
+      and value is none
+      and layers.outcome(all[at].layers, removed) is some(winner)
+      and winner.file == chosen.file
+  }
+
   target = find_environment(config, name)
   for other in consent.also { _ = find_environment(config, other) }
   key = question.read_setting_key(typed_key, config.shape)
@@ -159,11 +184,27 @@ fn make_edit(
   value: Value?,
   consent: Consent,
 ) -> Text {
+  require target < environments.size
+
   // What's saved loads, and differs from what was read in just this setting.
   claim before Folder.replace(_, was, now) {
     identical(was, layer)
       and schema.fits(now.document.root, config.shape)
       and revision.is_revision(was, now.value, key, value)
+  }
+
+  // The target gets the value, or else what its other layers give.
+  claim before Folder.replace(_, _, now) {
+    if value is some(wanted) {
+      if advice.works(environments[target], layer.file, Proposal { key, value: wanted }) {
+        revision.has_value(revision.layers_after(environments[target].layers, now), Proposal {
+          key,
+          value: wanted,
+        })
+      }
+    } else {
+      revision.falls_back(environments[target].layers, now, key)
+    }
   }
 
   // Nobody is surprised: any other environment was named, or keeps its value and its source.
@@ -185,6 +226,14 @@ fn make_edit(
   edited = Frozen.of(revision.reload(layer, rewritten.text, key, value, config.shape) catch e {
     fail broken(layer.file, "wasn't edited, since its new text {e.reason}")
   })
+
+  proof revision.unset_falls_back(environments[target].layers, edited, key)
+  if value is some(wanted) {
+    proof revision.set_value_wins(environments[target].layers, edited, Proposal {
+      key,
+      value: wanted,
+    })
+  }
 
   after = revision.with_layer(environments, edited)
   affected = revision.affected(environments, after, key)

@@ -1,5 +1,6 @@
 // Works out what an edit would do. The new text is parsed again, and everything is judged by what
 // it really holds, so a slip in rewrite.stet can't reach the disk.
+import ./advice { Proposal, outcome_after }
 import ./documents
 import ./layers { Environment, Layer, has_setting, outcome }
 import ./problems { Problems }
@@ -40,6 +41,43 @@ pub spec fn layers_after(layers: [Frozen<Layer>], edited: Frozen<Layer>) -> [Fro
 pub spec fn is_undisturbed(before: [Frozen<Layer>], after: [Frozen<Layer>], key: [Text]) -> Bool {
   was = outcome(before, key) else return outcome(after, key) is none
   outcome(after, key) is some(now) and was.file == now.file and is_same(was.value, now.value)
+}
+
+// Says that the layers end up with the proposed value.
+pub spec fn has_value(layers: [Frozen<Layer>], proposal: Proposal) -> Bool {
+  outcome(layers, proposal.key) is some(now) and is_same(now.value, proposal.value)
+}
+
+// Says that with `edited`, the key gets just what the other layers give to it.
+pub spec fn falls_back(layers: [Frozen<Layer>], edited: Frozen<Layer>, key: [Text]) -> Bool {
+  identical(
+    outcome(layers_after(layers, edited), key),
+    outcome(layers.filter(layer => layer.file != edited.file), key),
+  )
+}
+
+pub proof fn set_value_wins(layers: [Frozen<Layer>], edited: Frozen<Layer>, proposal: Proposal) {
+  claim if are_same(setting_at(edited.document.root, proposal.key), proposal.value)
+      and outcome_after(layers, edited.file, proposal) is some(predicted)
+      and predicted.file == edited.file {
+    has_value(layers_after(layers, edited), proposal)
+  }
+
+  if layers.size > 0 {
+    lower = layers[..layers.size - 1]
+    prove identical(layers_after(layers, edited)[..lower.size], layers_after(lower, edited))
+    set_value_wins(lower, edited, proposal)
+  }
+}
+
+pub proof fn unset_falls_back(layers: [Frozen<Layer>], edited: Frozen<Layer>, key: [Text]) {
+  claim if setting_at(edited.document.root, key) is none { falls_back(layers, edited, key) }
+
+  if layers.size > 0 {
+    lower = layers[..layers.size - 1]
+    prove identical(layers_after(layers, edited)[..lower.size], layers_after(lower, edited))
+    unset_falls_back(lower, edited, key)
+  }
 }
 
 // Loads a layer's new text, which has to differ from the old in just this: it gives `value` to
