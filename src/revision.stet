@@ -65,7 +65,6 @@ pub proof fn set_value_wins(layers: [Frozen<Layer>], edited: Frozen<Layer>, prop
 
   if layers.size > 0 {
     lower = layers[..layers.size - 1]
-    prove identical(layers_after(layers, edited)[..lower.size], layers_after(lower, edited))
     set_value_wins(lower, edited, proposal)
   }
 }
@@ -75,7 +74,6 @@ pub proof fn unset_falls_back(layers: [Frozen<Layer>], edited: Frozen<Layer>, ke
 
   if layers.size > 0 {
     lower = layers[..layers.size - 1]
-    prove identical(layers_after(layers, edited)[..lower.size], layers_after(lower, edited))
     unset_falls_back(lower, edited, key)
   }
 }
@@ -139,7 +137,6 @@ fn are_kept(value: Value, place: [Text], layer: Layer, key: [Text]) -> Bool {
   prove every other: Key {
     other == key or not has_setting(value, place, other) or is_kept(value, place, layer, other)
   } by {
-    layers.setting_is_in_an_entry(value, place, other)
     if place.is_prefix_of(other) and other.size > place.size {
       toml.follow_in_parts(value, other[place.size..], 1)
     }
