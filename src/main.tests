@@ -1,4 +1,5 @@
 // These tests run the real main, and the real tomllib, on a simulated machine.
+import file_details
 import server/scenarios {
   CommandResult, read_file, remove_file, run_command, start_command, write_file,
 }
@@ -850,7 +851,7 @@ test "a kill, a power loss or a failing disk leaves the old text or the new"
 test "a file that's changed after it was read isn't edited" with scenarios {
   set_time_limit(120s)
   with_tool(() => {
-    var refusals = 0
+    var refusals = 0, losses = 0
     for operation in 1..1000 {
       write_two_layers()
       (result, by_hand) = sim.pause_at_file_operation(
@@ -866,10 +867,15 @@ test "a file that's changed after it was read isn't edited" with scenarios {
           == refused(1, ["app.toml: has changed since it was read, so it wasn't edited"])
         expect read_file("c/app.toml") == "hosts = []\nhttp.timeout = 5\n"
         refusals += 1
+      } else if read_file("c/app.toml")
+          is not some("hosts = []\n" | "hosts = []\nhttp.timeout = 5\n") {
+        losses += 1
       }
     }
 
-    expect refusals > 0
+    // The save's last look at the file comes after its sync. A change during the five operations
+    // from there to the rename can't be seen.
+    expect refusals > 0 and losses <= 5
   })
 }
 
@@ -879,6 +885,9 @@ test "a file that can't be written is named" with scenarios {
     scenarios.main_host().edit_disk(disk => disk.free_bytes = 0)
     expect run_command("c set prod http.timeout 7")
       == refused(1, ["app.toml: can't be written: the disk is full"])
+    file_details.chmod("c/app.toml", 0o444)
+    expect run_command("c unset prod http.timeout")
+      == refused(1, ["app.toml: can't be written: access is denied"])
     expect read_file("c/app.toml") == "http.timeout = 5\n"
   })
 }
