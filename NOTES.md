@@ -1,8 +1,9 @@
 # Notes
 
 ## Open questions
-- Should `--dry-run` foresee a refusal to write? It refuses a symbolic link, as a real run would. It
-  doesn't ask whether the file can be written, so someone who may only read can still preview an edit.
+- What should `set --in FILE` do when a higher layer overrides FILE? If that layer has another value, the
+  edit would break rule 8, so it's refused with exit code 2, naming that layer, even in a dry run. If it
+  has the value that I asked for, rule 8 holds, so FILE is edited, unless it has that value too.
 
 ## Rules that must always hold
 1. The file that's named as a setting's source is the one whose value won, however deep the setting is.
@@ -11,7 +12,8 @@
 3. If I remove any sections that I'm told to, and put the suggested text, exactly as it's given, where
    I'm told, the file still loads, my environment gets the value that I asked for from that file, and
    no other setting changes.
-4. No other environment changes unless I was told beforehand, and no other layer would change fewer.
+4. No other environment changes unless I was told beforehand. Unless I chose the file with `--in`, no
+   other layer would change fewer.
 5. A broken or missing file, a wrong type or a misspelled key is an error. It never quietly lets a
    lower layer win.
 6. Whatever Python returns, a document that's too large or too deep is refused. No file is accepted
@@ -24,6 +26,10 @@
 9. `set` and `unset` change no other environment's value or source unless I named it with `--also`.
 10. Only `set` and `unset` write, and a refused or dry run changes no file. A killed run leaves the old
     text or the new, and of two runs at once, neither loses an edit that the other reported.
+11. With `--in`, no other file is ever edited.
+12. If `--in` names the file that `set` would have edited anyway, the edit and the answer are the same as
+    without it.
+13. The program reads only the folder and the files that the command line names.
 
 ## Other rules
 - `explain` reads only its own environment's files. `suggest`, `set` and `unset` read every
@@ -57,6 +63,8 @@
 - Runs of `set` and `unset` on one folder take turns, even for different files, since one's edit can
   change whom the other's reaches. A dry run doesn't wait.
 - An unknown name after `--also` is refused even in a dry run, or with nothing to do.
+- A dry run refuses a symbolic link, as a real run would. It doesn't ask whether the file can be written,
+  so someone who may only read can still preview an edit.
 - The `-` and `+` lines are shown as they are in the file, with nothing escaped. Every line of a value
   that's replaced is a `-` line.
 - An edit puts a new file in the old one's place, so its folder has to be writable too, and a hard link
