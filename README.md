@@ -104,6 +104,9 @@ layer will win.
 it describes, with a type in place of each value. To keep them elsewhere, use `--order FILE` and
 `--schema FILE`.
 
+The program can read only the folder and the files that the command line names. A link in the folder that
+leads out of it is refused with exit code 1, even as `--order` or `--schema`, so name its target there.
+
 ```toml
 # order.toml
 production = ["defaults.toml", "cloud.toml", "production.toml"]

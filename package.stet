@@ -5,7 +5,5 @@ foreign src/parser sandboxed per call
 
 // All that this program may access.
 limits src/main.stet
-  // Only what the command line names is read. But `args` wouldn't follow an --order or a --schema
-  // that's a link in the folder that may be edited. A layer's link still can't lead out of it.
-  may read anything
+  may read args
   may edit $1

@@ -71,6 +71,16 @@ echo 'one = ["linked/a.toml"]' > order.toml
 expect 0 'Edited linked/a.toml' c --order order.toml unset one timeout
 [ ! -s c/sub/a.toml ]
 
-# A link that the command line names is followed, even out of the folder.
-ln -s ../order.toml c/chosen.toml
-expect 0 'Checked 1 environment' c --order c/chosen.toml check
+# A link can't lead out of the folder, even if the command line names it. Its target can be named.
+cp c/schema.toml schema.toml
+for option in order schema; do
+  ln -sf "../$option.toml" c/chosen.toml
+  expect 1 "c/chosen.toml: can't be read" c "--$option" c/chosen.toml check
+  expect 0 'no problems' c "--$option" "$option.toml" check
+
+  # A link that stays in the folder is followed, and so is one that's outside it.
+  ln -sf "$option.toml" c/chosen.toml
+  expect 0 'no problems' c "--$option" c/chosen.toml check
+  ln -sf "$option.toml" chosen.toml
+  expect 0 'no problems' c "--$option" chosen.toml check
+done
