@@ -72,6 +72,22 @@ In the file's text:
   table keeps its header.
 - An array's sections are removed as below, but blank and comment lines at a section's end stay.
 
+## Choosing the file
+
+`set ENVIRONMENT KEY VALUE --in FILE` puts the value in FILE, even where another layer would disturb fewer
+environments. FILE is one of that environment's layers, spelled exactly as in the order. Any other name
+is refused with exit code 2, even with nothing to do. Only FILE needs room for the edit.
+
+| If your environment gets | Then |
+|-|-|
+| no value, or another from FILE or a lower layer | FILE is edited. |
+| that value from a lower layer | FILE is edited, which pins the value. |
+| that value from FILE | No edit is needed. |
+| that value from a higher layer | FILE is edited, unless it has the value too. The answer may say that the key `changes in no environment`. |
+| another value from a higher layer | The run is refused with exit code 2, since you wouldn't get your value. Set or unset it in that layer first. |
+
+The rest is as for any `set`: the file's text, the answer, `--also`, `--dry-run` and saving.
+
 ## Adding a setting
 
 If the file to edit doesn't have the setting yet, `suggest` says what to add, and where:
@@ -129,7 +145,7 @@ A file may have 1 MiB, 100,000 values, 32 levels of nesting, and 1,000 bytes in 
 Parsing it may take 30 seconds and 1 GiB, and may return 4 MiB (4,194,304 bytes) of names and values,
 which only a faulty parser would reach. A file at those limits on size takes about a second.
 
-`suggest` and `set` refuse, with exit code 1, if the best layer may be too full, and don't fall back on
+`suggest` and `set` refuse, with exit code 1, if the file to edit may be too full, and don't fall back on
 another. That file needs room within its 1 MiB for the whole `key = value` and 13 more bytes, and within
 its 100,000 values for the new ones and for each table in the key. What the edit would remove isn't
 taken off, so even one that would shrink a full file is refused.

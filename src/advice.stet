@@ -15,6 +15,9 @@ pub data Edit {
 // `edits` has one for each layer that works, from lowest to highest. `best` is a position in it.
 pub data Advice { edits: List<Edit>, best: Size }
 
+// What `set` is to do. It refuses a file that's `overridden`.
+pub type Plan = set_in(file: Text) | overridden(file: Text) | nothing_to_do
+
 type Effect = unaffected | changed | taken_over
 
 // What the layers would end up with, if `file` had the proposed value.
@@ -171,13 +174,33 @@ pub fn advise(environments: [Environment], target: Size, proposal: Proposal) -> 
   Advice { edits, best }
 }
 
+// `chosen` is the layer that the operator named, if any.
+pub fn plan(environments: [Environment], target: Size, proposal: Proposal, chosen: Text?) -> Plan {
+  file = chosen else {
+    advice = advise(environments, target, proposal) else return :nothing_to_do
+    return :set_in(advice.edits[advice.best].file)
+  }
+
+  environment = environments[target]
+  if not has_value(environment, proposal) {
+    return if reaches(environment, file, proposal) { :set_in(file) } else { :overridden(file) }
+  }
+
+  // The target keeps the value, whether its source is below the file or above it.
+  if is_set_in(environment.layer(file), proposal) { :nothing_to_do } else { :set_in(file) }
+}
+
 fn has_value(environment: Environment, proposal: Proposal) -> Bool {
   claim result
     == (outcome(environment.layers, proposal.key) is some(now)
       and is_same(now.value, proposal.value))
 
   source = environment.source(proposal.key) else return false
-  source.setting(proposal.key) is some(value) and value.equals(proposal.value)
+  is_set_in(source, proposal)
+}
+
+fn is_set_in(layer: Layer, proposal: Proposal) -> Bool {
+  layer.setting(proposal.key) is some(value) and value.equals(proposal.value)
 }
 
 // Says whether a value in `file` would win: it's one of the layers, and no higher one sets the key.

@@ -4,7 +4,7 @@
 // It can make that edit too.
 import cli
 import io
-import ./advice { Advice, Proposal }
+import ./advice { Proposal }
 import ./edits
 import ./folder { Broken, Folder, Source, broken, has_all_layers }
 import ./layers { Environment, Layer }
@@ -27,9 +27,16 @@ type Command =
   // show who set a value, a table's values, or all of them
   | explain(environment: Text, key: Text?)
   | suggest(environment: Text, key: Text, value: Text)  // say which file to edit to get a value
-  | set(environment: Text, key: Text, value: Text, Consent)  // make the edit that suggest gives
+  // make the edit that suggest gives, or put the value in the file that --in names
+  | set(environment: Text, key: Text, value: Text, Choice, Consent)
   | unset(environment: Text, key: Text, Consent)  // remove a setting from the file that set it
   | check  // check every environment's files against the schema
+
+data Choice {
+  file: Text?,  // edit this layer, spelled as in the order
+}
+
+Choice is cli.Cli { file as "--in FILE" }
 
 data Consent {
   also: List<Text> = [],  // let the edit change this environment too
@@ -52,6 +59,14 @@ fn find_environment(config: Folder, name: Str) -> Size {
   config.order.position(name) else {
     known = config.order.keys().map(each => toml.written_name(each)).join(", ")
     fail bad_question("there's no environment named {toml.written_name(name)}, only {known}")
+  }
+}
+
+fn require_layer(config: Folder, name: Str, file: Text) {
+  files = config.order.values()[find_environment(config, name)]
+  if not files.has(file) {
+    environment = toml.written_name(name)
+    fail bad_question("{environment} has no layer {toml.quoted(file)}, only {files.join(", ")}")
   }
 }
 
@@ -109,16 +124,16 @@ fn suggest(config: Folder, name: Str, typed_key: Str, typed_value: Str) -> Text 
   found = advice.advise(environments, target, proposal)
     else return report.no_edit_needed(environments[target], proposal)
 
-  layer = layer_to_edit(environments[target], found, proposal)
+  layer = layer_to_edit(environments[target], found.edits[found.best].file, proposal)
   proof edits.room_makes_it_safe(layer.document, proposal, config.shape)
   report.suggestion(environments, target, proposal, found)
 }
 
-fn layer_to_edit(environment: Environment, found: Advice, proposal: Proposal) -> read Layer {
+fn layer_to_edit(environment: Environment, file: Str, proposal: Proposal) -> read Layer {
   from environment
 
   // A file that grew past the limits would be refused, and not give the value.
-  layer = environment.layer(found.edits[found.best].file)
+  layer = environment.layer(file)
   if not layer.document.has_room_for(proposal.key, proposal.value) {
     fail broken(layer.file, "is the file to edit, but that may take it over the limits on size")
   }
@@ -132,7 +147,14 @@ spec fn is_whole_order(all: [Environment], config: Folder) -> Bool {
   }
 }
 
-fn set(config: Folder, name: Str, typed_key: Str, typed_value: Str, consent: Consent) -> Text {
+fn set(
+  config: Folder,
+  name: Str,
+  typed_key: Str,
+  typed_value: Str,
+  choice: Choice,
+  consent: Consent,
+) -> Text {
   // The edit is to a file where the value wins, for the environment that was named.
   claim before make_edit(_, all, at, chosen, key, value, _) {
     is_whole_order(all, config)
@@ -145,13 +167,18 @@ fn set(config: Folder, name: Str, typed_key: Str, typed_value: Str, consent: Con
 
   target = find_environment(config, name)
   for other in consent.also { _ = find_environment(config, other) }
+  if choice.file is some(file) { require_layer(config, name, file) }
   proposal = question.read_proposal(typed_key, typed_value, config.shape)
   environments = config.load(config.order)
-  found = advice.advise(environments, target, proposal)
-    else return report.no_edit_needed(environments[target], proposal)
-
-  layer = layer_to_edit(environments[target], found, proposal)
-  make_edit(config, environments, target, layer, proposal.key, proposal.value, consent)
+  environment = environments[target]
+  match advice.plan(environments, target, proposal, choice.file) {
+    :nothing_to_do => report.no_edit_needed(environment, proposal)
+    :overridden(file) => fail bad_question(report.overridden(environment, file, proposal.key))
+    :set_in(file) => {
+      layer = layer_to_edit(environment, file, proposal)
+      make_edit(config, environments, target, layer, proposal.key, proposal.value, consent)
+    }
+  }
 }
 
 fn unset(config: Folder, name: Str, typed_key: Str, consent: Consent) -> Text {
@@ -266,7 +293,7 @@ fn check(config: Folder) -> Text {
 
 fn Command.may_write(self) -> Bool {
   match self {
-    :set(_, _, _, consent) | :unset(_, _, consent) => not consent.dry_run
+    :set(_, _, _, _, consent) | :unset(_, _, consent) => not consent.dry_run
     :explain(_, _) | :suggest(_, _, _) | :check => false
   }
 }
@@ -277,7 +304,7 @@ fn answer(options: Options) -> Text {
   claim Folder.replace.calls.size <= 1
   claim before Folder.replace(_, _, _) {
     Folder.lock returned _ and match options.command {
-      :set(_, _, _, consent) | :unset(_, _, consent) => not consent.dry_run
+      :set(_, _, _, _, consent) | :unset(_, _, consent) => not consent.dry_run
       else => false
     }
   }
@@ -296,7 +323,7 @@ fn answer(options: Options) -> Text {
   match options.command {
     :explain(name, key) => explain(config, name, key)
     :suggest(name, key, value) => suggest(config, name, key, value)
-    :set(name, key, value, consent) => set(config, name, key, value, consent)
+    :set(name, key, value, choice, consent) => set(config, name, key, value, choice, consent)
     :unset(name, key, consent) => unset(config, name, key, consent)
     :check => check(config)
   }

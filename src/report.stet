@@ -71,6 +71,11 @@ pub fn no_edit_needed(environment: Environment, proposal: Proposal) -> Text {
   "No edit is needed: {goal(environment, proposal)} already, set by {source.file}.\n"
 }
 
+pub fn overridden(environment: Environment, file: Str, key: [Text]) -> Text {
+  name = toml.written_name(environment.name)
+  "{file} would be overridden, so {name} would still get {value_and_source(environment, key)}"
+}
+
 pub fn nothing_to_unset(environment: Environment, key: [Text]) -> Text {
   name = toml.written_name(environment.name)
   "No edit is needed: no layer sets {toml.written_key(key)} in {name}.\n"
@@ -208,14 +213,15 @@ pub fn edited_lines(file: Str, rewritten: Rewrite, is_dry_run: Bool) -> Text {
 
 // Environments with the same source before, and the same source after, share a line.
 pub fn changes(before: [Environment], after: [Environment], affected: [Size], key: [Text]) -> Text {
-  var output = "\n{toml.written_key(key)} changes in:\n"
+  var output = "\n{toml.written_key(key)} changes in"
+  output.add(if affected.is_empty() { " no environment.\n" } else { ":\n" })
   groups = affected.group_by(at => (source_file(before[at], key), source_file(after[at], key)))
   for _, group in groups {
     was = value_and_source(before[group[0]], key)
     output.add("  {names(before, group)}: {was} -> {value_and_source(after[group[0]], key)}\n")
   }
 
-  if affected.any(at => has_array(before[at], key) or has_array(after[at], key)) {
+  if before.any(each => has_array(each, key)) or after.any(each => has_array(each, key)) {
     output.add("  ({array_rule})\n")
   }
 
