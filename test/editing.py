@@ -3,6 +3,7 @@
 
 The model merges whole trees. The text that `set` should leave is made by following `suggest`'s words.
 """
+import copy
 import random
 import re
 import sys
@@ -60,26 +61,28 @@ def check_changes(listed, before, after):
     assert told == [(names, before[names[0]], after[names[0]]) for names in groups.values()], listed
 
 
-def check_edit(folder, command, operands, key, file, before):
+def check_edit(folder, command, operands, key, file, before, options=()):
     """`folder.trees` has the edit already. Returns the file's new text."""
     target, after, files = operands[0], winners(folder, key), all_files()
     others = [name for name in before if name != target and before[name] != after[name]]
-    preview = answered(run(command, "--dry-run", "--", *operands))
+    preview = answered(run(command, *options, "--dry-run", "--", *operands))
     if others:
         left_out = folder.rng.sample(others, folder.rng.randint(1, len(others)))
-        result = run(command, *(f"--also={name}" for name in before if name not in left_out), "--", *operands)
+        named = [f"--also={name}" for name in before if name not in left_out]
+        result = run(command, *options, *named, "--", *operands)
         assert (result.returncode, result.stdout) == (2, ""), result
         assert {name for name in before if name in result.stderr} == set(left_out), result
     assert all_files() == files
 
-    answer = answered(run(command, *(f"--also={name}" for name in others), "--", *operands))
+    answer = answered(run(command, *options, *(f"--also={name}" for name in others), "--", *operands))
     assert preview == answer.replace("Edited", "Would edit", 1), (preview, answer)
     text = all_files()[file]
     assert all_files() == files | {file: text}
     assert settings(tomllib.loads(text)) == settings(folder.trees[file]), (files[file], text)
 
     (title, *lines), (heading, *changes) = (part.split("\n") for part in answer[:-1].split("\n\n"))
-    assert title == f"Edited {file}:" and parse_key(heading.removesuffix(" changes in:")) == key, answer
+    ending = " changes in no environment." if before == after else " changes in:"
+    assert title == f"Edited {file}:" and parse_key(heading.removesuffix(ending)) == key, answer
     if isinstance(folder.settings[key][0], list):
         assert changes.pop() == ARRAY_RULE, answer
     check_lines(lines, files[file], text)
@@ -98,6 +101,9 @@ def check_set(folder):
 
     file = re.match(r".*, edit (\S+):\n", advice)[1]
     layout = folder.layouts[file]
+    preview = answered(run("set", "--dry-run", "--", *operands))
+    assert answered(run("set", "--in", file, "--dry-run", "--", *operands)) == preview
+
     put(folder.trees[file], key, value)
     text = check_edit(folder, "set", operands, key, file, before)
     assert winners(folder, key)[target] == (exact(value), file)
@@ -106,6 +112,28 @@ def check_set(folder):
     by_hand = layout.edited(instructions_in(advice))
     assert text.count("\r") == by_hand.count("\r") or not layout.text, (text, by_hand)
     assert re.sub("[ \t\r]", "", text) == re.sub("[ \t\r]", "", by_hand), (text, by_hand)
+
+
+def check_set_in(folder):
+    target, key, value = folder.draw_proposal()
+    layers = folder.order[target]
+    file, writer, before = folder.rng.choice(layers), Layout(folder.rng, {}), winners(folder, key)
+    operands, files = [target, writer.key(key), writer.value(value, None)], all_files()
+    edited = copy.deepcopy(folder.trees)
+    put(edited[file], key, value)
+    outcome, source = histories(edited, layers)[key][0]
+
+    if outcome != exact(value):
+        result = run("set", "--in", file, *(f"--also={name}" for name in before), "--", *operands)
+        assert (result.returncode, result.stdout) == (2, "") and result.stderr.endswith(f" from {source}\n"), result
+        assert all_files() == files
+    elif settings(edited[file]) == settings(folder.trees[file]):
+        answer = answered(run("set", "--in", file, "--", *operands))
+        assert answer.startswith("No edit is needed") and answer.endswith(f" set by {source}.\n"), answer
+        assert all_files() == files
+    else:
+        folder.trees = edited
+        check_edit(folder, "set", operands, key, file, before, ["--in", file])
 
 
 def check_unset(folder):
@@ -127,3 +155,4 @@ for seed in range(ROUNDS):
     folder = Folder(random.Random(seed))
     check_set(folder)
     check_unset(folder)
+    check_set_in(folder)

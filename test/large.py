@@ -46,6 +46,8 @@ assert "edit high.toml" in suggestion and "small (now 2 from high.toml)" in sugg
 # `set` edits a file that's nearly full, and `unset` one that's full.
 edit = run("set", "large", "k7", "3", "--also", "small").stdout
 assert edit.startswith("Edited high.toml:\n  -8: k7=2\n  +8: k7=3\n"), edit
+edit = run("set", "large", "k99995", "1", "--in", "high.toml", "--also", "small").stdout
+assert edit.startswith("Edited high.toml:\n  +1: k99995 = 1\n"), edit
 edit = run("unset", "large", "k99998").stdout
 assert edit.startswith("Edited low.toml:\n  -99999: k99998=1\n"), edit
 

@@ -50,6 +50,7 @@ rm c/b.toml
 ln -s target.toml c/b.toml
 expect 1 'b.toml: is the file to edit, but is a symbolic link' c set two timeout 6
 expect 1 'b.toml: is the file to edit, but is a symbolic link' c unset two timeout --dry-run
+expect 1 'b.toml: is the file to edit, but is a symbolic link' c set two timeout 6 --in b.toml
 [ -L c/b.toml ]
 cmp c/target.toml outside.toml
 
