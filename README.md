@@ -165,6 +165,8 @@ names to be different files. Only the second says anything about the text of an 
   about. Every other environment in the order whose value or source would change is listed, and no
   other layer that works would change the value in fewer. Two values count as the same just when
   their types and all of their parts are, with an array's items in the same order.
+- **Choosing the file.** With `--in`, no other layer is ever saved. Naming the file that `set` would have
+  chosen leads to that same choice.
 - **The edited file.** Once the suggested file has the value, it still fits the schema, none of its
   other settings has changed, and it's within the limits on values, depth and keys. It's within
   1 MiB too, if its text grew by at most the whole `key = value` and 13 bytes.
@@ -196,7 +198,8 @@ names to be different files. Only the second says anything about the text of an 
 - Everything about the text of an edit: how a key or a value is written, which sections to remove,
   where a new line goes, that the file then parses to the values that the proofs expect, and that the
   line is no longer than they allow.
-- That `set` picks the same file as `suggest`, and that an edit leaves every other byte as it was.
+- That `set` picks the same file as `suggest`, that naming it with `--in` gives the same text and answer,
+  and that an edit leaves every other byte as it was.
 - Saving: that the file keeps its permissions, that a link or a changed file is refused, that a killed
   run leaves the old text or the new, and that two runs at once do what they would in turn.
 - The rest of the answers' text, such as the lines for overridden values, affected environments, other

@@ -58,6 +58,16 @@ pub spec fn works(environment: Environment, file: Str, proposal: Proposal) -> Bo
     and identical(after.value, proposal.value)
 }
 
+// Says that the layers end up with the proposed value.
+pub spec fn gets_value(layers: [Frozen<Layer>], proposal: Proposal) -> Bool {
+  outcome(layers, proposal.key) is some(now) and is_same(now.value, proposal.value)
+}
+
+// Says that the environment has the value once `file` does, though perhaps from a higher layer.
+pub spec fn will_get(environment: Environment, file: Str, proposal: Proposal) -> Bool {
+  works(environment, file, proposal) or gets_value(environment.layers, proposal)
+}
+
 spec fn true_effect(environment: Environment, file: Str, proposal: Proposal) -> Effect {
   if not works(environment, file, proposal) { return :unaffected }
   before = outcome(environment.layers, proposal.key) else return :changed
@@ -176,6 +186,31 @@ pub fn advise(environments: [Environment], target: Size, proposal: Proposal) -> 
 
 // `chosen` is the layer that the operator named, if any.
 pub fn plan(environments: [Environment], target: Size, proposal: Proposal, chosen: Text?) -> Plan {
+  require target < environments.size
+
+  // The target ends up with the value: from the file that's edited, or as it did before.
+  claim match result {
+    :set_in(file) => will_get(environments[target], file, proposal)
+    :nothing_to_do => gets_value(environments[target].layers, proposal)
+    :overridden(file) => chosen == file and not will_get(environments[target], file, proposal)
+  }
+
+  // Unless a file is chosen, it's the one that's advised, and the value wins there.
+  claim if chosen is none and result is :set_in(file) {
+    works(environments[target], file, proposal)
+      and advise(environments, target, proposal) is some(advice)
+      and file == advice.edits[advice.best].file
+  }
+
+  // No file takes the chosen one's place, and that's left alone only if it has the value.
+  claim if chosen is some(file) {
+    match result {
+      :set_in(edited) => edited == file
+      :nothing_to_do => is_set_in(environments[target].layer(file), proposal)
+      :overridden(_) => true
+    }
+  }
+
   file = chosen else {
     advice = advise(environments, target, proposal) else return :nothing_to_do
     return :set_in(advice.edits[advice.best].file)
@@ -188,6 +223,19 @@ pub fn plan(environments: [Environment], target: Size, proposal: Proposal, chose
 
   // The target keeps the value, whether its source is below the file or above it.
   if is_set_in(environment.layer(file), proposal) { :nothing_to_do } else { :set_in(file) }
+}
+
+pub proof fn naming_the_advised_file_changes_nothing(
+  environments: [Environment],
+  target: Size,
+  proposal: Proposal,
+) {
+  require target < environments.size
+  require not environments[target].layers.is_empty()  // The order file refuses an empty list.
+
+  claim if plan(environments, target, proposal, none) is :set_in(file) {
+    plan(environments, target, proposal, file) == :set_in(file)
+  }
 }
 
 fn has_value(environment: Environment, proposal: Proposal) -> Bool {

@@ -155,14 +155,19 @@ fn set(
   choice: Choice,
   consent: Consent,
 ) -> Text {
-  // The edit is to a file where the value wins, for the environment that was named.
+  // The edit gives the value to the environment that was named. It's to the file that was named, or
+  // else to one where the value wins.
   claim before make_edit(_, all, at, chosen, key, value, _) {
     is_whole_order(all, config)
       and all[at].name == name
       and last question.read_proposal(_, _, _) returned wanted
       and key == wanted.key
       and identical(value, wanted.value)
-      and advice.works(all[at], chosen.file, wanted)
+      and if choice.file is some(file) {
+        chosen.file == file and advice.will_get(all[at], file, wanted)
+      } else {
+        advice.works(all[at], chosen.file, wanted)
+      }
   }
 
   target = find_environment(config, name)
@@ -223,8 +228,8 @@ fn make_edit(
   // The target gets the value, or else what its other layers give.
   claim before Folder.replace(_, _, now) {
     if value is some(wanted) {
-      if advice.works(environments[target], layer.file, Proposal { key, value: wanted }) {
-        revision.has_value(revision.layers_after(environments[target].layers, now), Proposal {
+      if advice.will_get(environments[target], layer.file, Proposal { key, value: wanted }) {
+        advice.gets_value(revision.layers_after(environments[target].layers, now), Proposal {
           key,
           value: wanted,
         })
@@ -306,6 +311,13 @@ fn answer(options: Options) -> Text {
     Folder.lock returned _ and match options.command {
       :set(_, _, _, _, consent) | :unset(_, _, consent) => not consent.dry_run
       else => false
+    }
+  }
+
+  // With --in, no other file is ever edited.
+  claim before Folder.replace(_, was, _) {
+    if options.command is :set(_, _, _, choice, _) and choice.file is some(file) {
+      was.file == file
     }
   }
 

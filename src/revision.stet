@@ -1,6 +1,6 @@
 // Works out what an edit would do. The new text is parsed again, and everything is judged by what
 // it really holds, so a slip in rewrite.stet can't reach the disk.
-import ./advice { Proposal, outcome_after }
+import ./advice { Proposal, gets_value, outcome_after }
 import ./documents
 import ./layers { Environment, Layer, has_setting, outcome }
 import ./problems { Problems }
@@ -43,11 +43,6 @@ pub spec fn is_undisturbed(before: [Frozen<Layer>], after: [Frozen<Layer>], key:
   outcome(after, key) is some(now) and was.file == now.file and is_same(was.value, now.value)
 }
 
-// Says that the layers end up with the proposed value.
-pub spec fn has_value(layers: [Frozen<Layer>], proposal: Proposal) -> Bool {
-  outcome(layers, proposal.key) is some(now) and is_same(now.value, proposal.value)
-}
-
 // Says that with `edited`, the key gets just what the other layers give to it.
 pub spec fn falls_back(layers: [Frozen<Layer>], edited: Frozen<Layer>, key: [Text]) -> Bool {
   identical(
@@ -58,9 +53,10 @@ pub spec fn falls_back(layers: [Frozen<Layer>], edited: Frozen<Layer>, key: [Tex
 
 pub proof fn set_value_wins(layers: [Frozen<Layer>], edited: Frozen<Layer>, proposal: Proposal) {
   claim if are_same(setting_at(edited.document.root, proposal.key), proposal.value)
-      and outcome_after(layers, edited.file, proposal) is some(predicted)
-      and predicted.file == edited.file {
-    has_value(layers_after(layers, edited), proposal)
+      and (gets_value(layers, proposal)
+        or (outcome_after(layers, edited.file, proposal) is some(predicted)
+          and predicted.file == edited.file)) {
+    gets_value(layers_after(layers, edited), proposal)
   }
 
   if layers.size > 0 {
