@@ -63,6 +63,7 @@
 - Runs of `set` and `unset` on one folder take turns, even for different files, since one's edit can
   change whom the other's reaches. A dry run doesn't wait.
 - An unknown name after `--also` is refused even in a dry run, or with nothing to do.
+- If `--in` is given twice, the last one counts.
 - A dry run refuses a symbolic link, as a real run would. It doesn't ask whether the file can be written,
   so someone who may only read can still preview an edit.
 - The `-` and `+` lines are shown as they are in the file, with nothing escaped. Every line of a value

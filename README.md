@@ -210,7 +210,7 @@ Beside the tests in src/, these run the built program:
 - test/model.py compares it with a separate model on random folders, which have every type, names
   that need quotes, and `"*"` in their schemas. It makes each suggested edit to the file's text.
 - test/editing.py runs `set` and `unset` on such folders, and compares the files and the answers with
-  the model's.
+  the model's. test/choosing.py does the same for `set --in`.
 - test/faults.py breaks, removes, mistypes or misspells layers of such folders, and checks that just
   the answers that depend on them are refused.
 - test/problems.py plants up to 1,200 problems in each file, and checks that each is printed or counted.

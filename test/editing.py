@@ -3,7 +3,6 @@
 
 The model merges whole trees. The text that `set` should leave is made by following `suggest`'s words.
 """
-import copy
 import random
 import re
 import sys
@@ -101,9 +100,6 @@ def check_set(folder):
 
     file = re.match(r".*, edit (\S+):\n", advice)[1]
     layout = folder.layouts[file]
-    preview = answered(run("set", "--dry-run", "--", *operands))
-    assert answered(run("set", "--in", file, "--dry-run", "--", *operands)) == preview
-
     put(folder.trees[file], key, value)
     text = check_edit(folder, "set", operands, key, file, before)
     assert winners(folder, key)[target] == (exact(value), file)
@@ -112,28 +108,6 @@ def check_set(folder):
     by_hand = layout.edited(instructions_in(advice))
     assert text.count("\r") == by_hand.count("\r") or not layout.text, (text, by_hand)
     assert re.sub("[ \t\r]", "", text) == re.sub("[ \t\r]", "", by_hand), (text, by_hand)
-
-
-def check_set_in(folder):
-    target, key, value = folder.draw_proposal()
-    layers = folder.order[target]
-    file, writer, before = folder.rng.choice(layers), Layout(folder.rng, {}), winners(folder, key)
-    operands, files = [target, writer.key(key), writer.value(value, None)], all_files()
-    edited = copy.deepcopy(folder.trees)
-    put(edited[file], key, value)
-    outcome, source = histories(edited, layers)[key][0]
-
-    if outcome != exact(value):
-        result = run("set", "--in", file, *(f"--also={name}" for name in before), "--", *operands)
-        assert (result.returncode, result.stdout) == (2, "") and result.stderr.endswith(f" from {source}\n"), result
-        assert all_files() == files
-    elif settings(edited[file]) == settings(folder.trees[file]):
-        answer = answered(run("set", "--in", file, "--", *operands))
-        assert answer.startswith("No edit is needed") and answer.endswith(f" set by {source}.\n"), answer
-        assert all_files() == files
-    else:
-        folder.trees = edited
-        check_edit(folder, "set", operands, key, file, before, ["--in", file])
 
 
 def check_unset(folder):
@@ -150,9 +124,9 @@ def check_unset(folder):
     assert winners(folder, key)[target] == [*history, None][1]
 
 
-for seed in range(ROUNDS):
-    print("seed", seed, flush=True)
-    folder = Folder(random.Random(seed))
-    check_set(folder)
-    check_unset(folder)
-    check_set_in(folder)
+if __name__ == "__main__":
+    for seed in range(ROUNDS):
+        print("seed", seed, flush=True)
+        folder = Folder(random.Random(seed))
+        check_set(folder)
+        check_unset(folder)

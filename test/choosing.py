@@ -1,0 +1,50 @@
+#!/usr/bin/env python3
+"""Runs `set --in` on random folders, and compares it with a plain model, and with `set` alone."""
+import copy
+import random
+import re
+import sys
+
+from editing import all_files, check_edit, settings, winners
+from folders import Folder, answered, histories, put, run
+from layouts import Layout, exact
+
+ROUNDS = int(sys.argv[1]) if len(sys.argv) > 1 else 25
+
+
+def check_set_in(folder):
+    target, key, value = folder.draw_proposal()
+    layers = folder.order[target]
+    file, writer, before = folder.rng.choice(layers), Layout(folder.rng, {}), winners(folder, key)
+    operands, files = [target, writer.key(key), writer.value(value, None)], all_files()
+    edited = copy.deepcopy(folder.trees)
+    put(edited[file], key, value)
+    outcome, source = histories(edited, layers)[key][0]
+
+    if outcome != exact(value):
+        result = run("set", "--in", file, *(f"--also={name}" for name in before), "--", *operands)
+        assert (result.returncode, result.stdout) == (2, "") and result.stderr.endswith(f" from {source}\n"), result
+        assert all_files() == files
+    elif settings(edited[file]) == settings(folder.trees[file]):
+        answer = answered(run("set", "--in", file, "--", *operands))
+        assert answer.startswith("No edit is needed") and answer.endswith(f" set by {source}.\n"), answer
+        assert all_files() == files
+    else:
+        folder.trees = edited
+        check_edit(folder, "set", operands, key, file, before, ["--in", file])
+
+
+def check_same_choice(folder):
+    target, key, value = folder.draw_proposal()
+    writer = Layout(folder.rng, {})
+    rest = ["--dry-run", "--", target, writer.key(key), writer.value(value, None)]
+    preview = answered(run("set", *rest))
+    if chosen := re.match(r"Would edit (\S+):\n", preview):
+        assert answered(run("set", "--in", chosen[1], *rest)) == preview
+
+
+for seed in range(ROUNDS):
+    print("seed", seed, flush=True)
+    folder = Folder(random.Random(seed))
+    check_set_in(folder)
+    check_same_choice(folder)
