@@ -153,7 +153,10 @@ taken off, so even one that would shrink a full file is refused.
 ## What's proved
 
 These hold for any files. They start from the values that tomllib found in each, and take different
-names to be different files. Only the second says anything about the text of an answer.
+names to be different files. Only **Listings** says anything about the text of an answer.
+
+They all go by the files as they were read. If the order, the schema or another layer changes after that,
+an edit doesn't notice. It reads the order and the schema before it waits for its turn.
 
 - **Sources.** A setting's source is the highest layer that sets it, and the value is that layer's.
   Its history has every other layer's value, in order, and nothing else. Looking up a key finds just
@@ -165,19 +168,19 @@ names to be different files. Only the second says anything about the text of an 
   about. Every other environment in the order whose value or source would change is listed, and no
   other layer that works would change the value in fewer. Two values count as the same just when
   their types and all of their parts are, with an array's items in the same order.
-- **Choosing the file.** With `--in`, no other layer is ever saved. Naming the file that `set` would have
-  chosen leads to that same choice.
+- **Choosing the file.** With `--in FILE`, no layer but FILE is ever chosen for saving. If FILE is the
+  suggested file, it's never judged to be overridden, or to need no edit.
 - **The edited file.** Once the suggested file has the value, it still fits the schema, none of its
   other settings has changed, and it's within the limits on values, depth and keys. It's within
   1 MiB too, if its text grew by at most the whole `key = value` and 13 bytes.
-- **What's saved.** `set` and `unset` only save a text that parses within the limits and fits the schema,
-  in which your setting has the new value or is gone, and no other is lost, changed or added. That's
+- **What's saved.** `set` and `unset` only save a text that parses within the limits and fits the schema.
+  In it, your setting has the new value or is gone, and no other is lost, changed or added. That's
   checked on every edit, by parsing the new text. The environment that you named then has the value that
   you set or, after `unset`, what its other layers give.
 - **Consent.** Nothing is saved unless each other environment in the order was named with `--also`, or
-  keeps that setting's value and source. This goes by the files as they were read.
-- **Writing.** Only `set` and `unset` write, never in a dry run, and at most one file, after taking the
-  folder's lock. A run whose save succeeded isn't then refused.
+  keeps that setting's value and source.
+- **Writing.** Only `set` and `unset` write, and never in a dry run. A run saves at most once, after
+  taking the folder's lock. A run whose save succeeded isn't then refused.
 - **Loading.** The order has just the environments and files that its file lists, and the schema has
   just the names and types that its file gives. `explain` and `suggest` answer for the environment that
   you named, and only if it has every file that its order lists, in that order, and all of them fit
@@ -190,8 +193,10 @@ names to be different files. Only the second says anything about the text of an 
 
 - The Python code, and building a file's tables from its answer. That includes the one spelling of
   each value, and the limits on time and memory.
-- Reading the right file for each name, refusing a file that has two names, reading your question, and
-  printing the answer.
+- Reading and writing the right file on disk for each name, and no other. Also refusing a file that has
+  two names, reading your question, and printing the answer.
+- That a run which says `Edited` has saved the edit, and that `No edit is needed` is said only when it's
+  true. The proofs would allow saving nothing.
 - That sound files and questions are accepted. The proofs would allow refusing them.
 - That a real file within the other limits, edited or not, stays under 4 MiB of names and values.
 - That all of a file's problems are found, and are either printed or counted.
