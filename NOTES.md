@@ -1,9 +1,7 @@
 # Notes
 
 ## Open questions
-- What should `set --in FILE` do when a higher layer overrides FILE? If that layer has another value, the
-  edit would break rule 8, so it's refused with exit code 2, naming that layer, even in a dry run. If it
-  has the value that I asked for, rule 8 holds, so FILE is edited, unless it has that value too.
+None.
 
 ## Rules that must always hold
 1. The file that's named as a setting's source is the one whose value won, however deep the setting is.
