@@ -1034,3 +1034,36 @@ test "a file that can't be written is named" with scenarios {
     expect read_file("c/app.toml") == "http.timeout = 5\n"
   })
 }
+
+fn write_base_and_prod() {
+  write_file("c/order.toml", "prod = ['base.toml', 'prod.toml']\n")
+  write_file("c/schema.toml", "timeout = 'integer'\n")
+  write_file("c/base.toml", "timeout = 30\n")
+  write_file("c/prod.toml", "timeout = 5\n")
+}
+
+const five_to_seven = """
+  Edited prod.toml:
+    -1: timeout = 5
+    +1: timeout = 7
+
+  timeout changes in:
+    prod: 5 from prod.toml -> 7 from prod.toml
+  """
+
+test "a folder is edited however its path ends" with scenarios {
+  with_tool(() => {
+    write_base_and_prod()
+    path = each("c/", "c/.", "./c/.", "c/./")
+    expect run_command("{path} set prod timeout 7") == answered(five_to_seven)
+    expect read_file("c/prod.toml") == "timeout = 7\n"
+    expect run_command("{path} unset prod timeout") == answered("""
+      Edited prod.toml:
+        -1: timeout = 7
+
+      timeout changes in:
+        prod: 7 from prod.toml -> 30 from base.toml
+      """)
+    expect read_file("c/prod.toml") == ""
+  })
+}
