@@ -224,5 +224,6 @@ Beside the tests in src/, these run the built program:
 - test/replacements.py does the same for an array of tables, in brackets or in sections.
 - test/links.py links the files of random folders together, edits the one that an answer names, and
   checks that the answer told of every environment that the edit reached.
+- test/turns.py holds a folder's lock, and checks that edits wait for it however they spell the folder.
 - test/edges.py makes the largest edit that's allowed at each limit, and loads the file again.
 - test/large.py runs the largest files, and hostile ones, and test/run.sh tries links and pipes.

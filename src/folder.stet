@@ -116,7 +116,9 @@ pub fn Folder.refuse_other_names(self, files: [Text]) -> List<Text> {
 // Waits for other runs that edit this folder. A lock on just one file wouldn't do, since whom an
 // edit reaches depends on the other layers.
 pub fn Folder.lock(self) -> io.Lock {
-  io.lock("{@path}/") catch io.Error(e) { fail broken(e.path, "can't be locked: {e.reason}") }
+  // The slash keeps a missing folder from being made as a file, but no Path may end in "/./".
+  folder: Path = if @path.display().ends_with("/.") { @path } else { "{@path}/" }
+  io.lock(folder) catch io.Error(e) { fail broken(e.path, "can't be locked: {e.reason}") }
 }
 
 pub fn Folder.refuse_link(self, file: Str) {

@@ -2,6 +2,7 @@
 """Holds a folder's lock, and checks that edits wait for it however they spell the folder."""
 import fcntl
 import os
+import shutil
 import subprocess
 import time
 from pathlib import Path
@@ -33,3 +34,19 @@ codes = [run.wait() for run in runs]
 assert early == [], early
 assert codes == [0] * len(runs), codes
 assert sorted(Path("c/prod.toml").read_text().splitlines()) == sorted(f"k{at} = 1" for at in range(len(runs)))
+
+# If a copy takes the folder's place during the wait, the old folder's lock no longer gives a turn.
+shutil.copytree("c", "new")
+old_lock, new_lock = os.open("c", os.O_RDONLY), os.open("new", os.O_RDONLY)
+fcntl.flock(old_lock, fcntl.LOCK_EX)
+fcntl.flock(new_lock, fcntl.LOCK_EX)
+run = subprocess.Popen([os.environ["PROGRAM"], "c/.", "set", "prod", "late", "1"])
+time.sleep(1)
+os.rename("c", "old")
+os.rename("new", "c")
+os.close(old_lock)
+time.sleep(1)
+text = Path("c/prod.toml").read_text()
+os.close(new_lock)
+run.wait()
+assert "late" not in text  # It may have waited, or been refused.
