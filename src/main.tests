@@ -4,6 +4,7 @@ import server/scenarios {
   CommandResult, read_file, remove_file, run_command, start_command, write_file,
 }
 import sim
+import tasks
 import ./parser { Node, Parser }
 
 const order_file = """
@@ -959,8 +960,10 @@ test "two runs at once do what they would one after the other" with scenarios {
   })
 }
 
-// The next test runs the tool hundreds of times, so this stands in for Python. It knows that test's
-// order file, and `motd = "…"`.
+const prod_and_dev = "prod = ['app.toml']\ndev = ['app.toml', 'dev.toml']"
+
+// Some tests run the tool hundreds of times, so this stands in for Python. It knows their order
+// files, and `motd = "…"`.
 shared type MotdParser {}
 
 MotdParser is Parser {
@@ -969,6 +972,12 @@ MotdParser is Parser {
       return :ok([:table(["prod"]), :array(1), string_node("app.toml")])
     }
 
+    if source == prod_and_dev {
+      app = string_node("app.toml")
+      return :ok([:table(["prod", "dev"]), :array(1), app, :array(2), app, string_node("dev.toml")])
+    }
+
+    if source == "" { return :ok([:table([])]) }
     if source.strip_prefix(`motd = "`) is some(rest) and rest.strip_suffix(`"`) is some(text) {
       return :ok([:table(["motd"]), string_node(text)])
     }
@@ -1065,5 +1074,74 @@ test "a folder is edited however its path ends" with scenarios {
         prod: 7 from prod.toml -> 30 from base.toml
       """)
     expect read_file("c/prod.toml") == ""
+  })
+}
+
+// Runs the command, and makes a change while it waits for its turn.
+fn run_after_waiting(command: Str, change: fn()) -> CommandResult {
+  lock = io.lock("c/")
+  process = start_command(command)
+  _ = tasks.sleep(5s)
+  change()
+  _ = take lock
+  exit_code = process.wait_for_exit(1m) else panic("the run ends")
+  CommandResult { exit_code, stdout: process.stdout(), stderr: process.stderr() }
+}
+
+test "an environment that's added while a run waits has to be named" with scenarios {
+  with_tool(() => {
+    write_base_and_prod()
+    order = "prod = ['base.toml', 'prod.toml']\ncanary = ['base.toml', 'prod.toml']"
+    expect run_after_waiting("c set prod timeout 7", () => write_file("c/order.toml", order))
+      == refused(2, ["the edit would also change canary, so name each with --also"])
+    expect read_file("c/prod.toml") == "timeout = 5\n"
+  })
+}
+
+test "a key that leaves the schema while a run waits isn't written" with scenarios {
+  with_tool(() => {
+    write_base_and_prod()
+    write_file("c/schema.toml", "timeout = 'integer'\nlimit = 'integer'")
+    expect run_after_waiting("c set prod limit 7", () => write_base_and_prod())
+      == refused(2, ["limit isn't in the schema"])
+    expect read_file("c/prod.toml") == "timeout = 5\n"
+  })
+}
+
+test "an edit to a folder that's missing names the order, as any command does" with scenarios {
+  with_tool(() => {
+    expect run_command("nowhere set prod timeout 7")
+      == refused(1, ["order.toml: can't be read: no such file or folder"])
+    expect not io.exists("nowhere")
+  })
+}
+
+fn write_prod_and_dev() {
+  write_file("c/order.toml", prod_and_dev)
+  write_file("c/schema.toml", `motd = "string"`)
+  write_file("c/app.toml", `motd = "old"`)
+  write_file("c/dev.toml", `motd = "dev"`)
+}
+
+test "a higher layer that's emptied after it was read stops the edit"
+    with scenarios, Parser = MotdParser {} {
+  with_tool(() => {
+    // The layer is emptied later and later, until it's too late for the run to ask for consent.
+    for operation in 1..1000 {
+      write_prod_and_dev()
+      (result, _) = sim.pause_at_file_operation(
+        operation,
+        1m,
+        () => run_command("c set prod motd new"),
+        _ => write_file("c/dev.toml", ""),
+      )
+
+      expect read_file("c/app.toml") == `motd = "old"`
+      if result.exit_code != 2 {
+        expect result
+          == refused(1, ["dev.toml: has changed since it was read, so app.toml wasn't edited"])
+        break
+      }
+    }
   })
 }
