@@ -314,6 +314,11 @@ fn answer(options: Options) -> Text {
     }
   }
 
+  // A run that may write reads no file while it's still to have its turn.
+  claim before io.read_text(_, _) {
+    if options.command.may_write() { Folder.lock returned _ or Folder.lock failed _ }
+  }
+
   // With --in, no other file is ever edited.
   claim before Folder.replace(_, was, _) {
     if options.command is :set(_, _, _, choice, _) and choice.file is some(file) {

@@ -1145,3 +1145,49 @@ test "a higher layer that's emptied after it was read stops the edit"
     }
   })
 }
+
+fn disk_changes() -> Int { scenarios.main_host().edit_disk(disk => disk.changes_tried) }
+
+test "whichever file breaks or goes during a run, only the instant before the save is missed"
+    with scenarios, Parser = MotdParser {} {
+  file = each("order.toml", "schema.toml", "app.toml", "dev.toml")
+  new_text: Str? = each(none, "?")
+  command = each("c set prod motd new", "c unset prod motd")
+  with_tool(() => {
+    // For each change that's missed, this has how many writes and syncs the run had made by then.
+    var missed_at = Set<Int>(), saved_at = Set<Int>()
+    for operation in 1..1000 {
+      write_prod_and_dev()
+      start = disk_changes()
+      (result, paused) = sim.pause_at_file_operation(
+        operation,
+        1m,
+        () => run_command(command),
+        _ => {
+          progress = (disk_changes() - start, read_file("c/app.toml") != `motd = "old"`)
+          if new_text is some(text) {
+            write_file("c/{file}", text)
+          } else {
+            remove_file("c/{file}")
+          }
+
+          progress
+        },
+      )
+
+      (changes, was_saved) = paused else break
+      if was_saved {
+        saved_at.add(changes)
+      } else if result.exit_code == 0 {
+        missed_at.add(changes)
+      } else {
+        expect result.exit_code == 1 and result.stderr.starts_with("whoset: {file}: ")
+        expect read_file("c/app.toml") == if file == "app.toml" { new_text } else { `motd = "old"` }
+      }
+    }
+
+    // The new text was on the disk, and all that was left to do was to give it the file's name.
+    renamed_at = saved_at.keys().min() else panic("the run pauses after its save too")
+    expect missed_at.keys() == [renamed_at - 1]
+  })
+}
