@@ -28,6 +28,8 @@ None.
 12. If `--in` names the file that `set` would have edited anyway, the edit and the answer are the same as
     without it.
 13. The program reads only the folder and the files that the command line names.
+14. No edit is saved on the strength of an order, schema or layer that has since changed, short of the
+    instant before the save.
 
 ## Other rules
 - `explain` reads only its own environment's files. `suggest`, `set` and `unset` read every
@@ -60,6 +62,8 @@ None.
   name, as when that leads out of the folder, it answers, and warns on standard error.
 - Runs of `set` and `unset` on one folder take turns, even for different files, since one's edit can
   change whom the other's reaches. A dry run doesn't wait.
+- A file that's rewritten with the same text during a run hasn't changed, unless it's now a link to
+  another of the run's files. Only a run that comes to save looks for changes.
 - An unknown name after `--also` is refused even in a dry run, or with nothing to do.
 - If `--in` is given twice, the last one counts.
 - A dry run refuses a symbolic link, as a real run would. It doesn't ask whether the file can be written,

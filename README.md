@@ -56,10 +56,13 @@ lines as after it.
 Name each other environment whose value or source changes with `--also NAME`, or the run is refused with
 exit code 2. `--dry-run` shows the answer, writes nothing and needs no `--also`.
 
-The file is replaced in one step, and keeps its permissions. If it's a symbolic link, can't be written,
-or has changed since it was read, the run is refused with exit code 1. Runs on one folder take turns, but
-a change that another program makes in the instant before the save can be lost. If the disk fails during
-the save, the message says that the file may have been edited.
+The file is replaced in one step, and keeps its permissions. If it's a symbolic link or can't be written,
+the run is refused with exit code 1. If the disk fails during the save, the message says that the file may
+have been edited.
+
+Runs on one folder take turns, and each goes by the files as they are once its turn begins. If the order,
+the schema or any layer has other text or is gone when it comes to save, the run is refused with exit code
+1, naming that file. Only a change in the instant before the save can be missed or, in the edited file, lost.
 
 In the file's text:
 
@@ -155,9 +158,6 @@ taken off, so even one that would shrink a full file is refused.
 These hold for any files. They start from the values that tomllib found in each, and take different
 names to be different files. Only **Listings** says anything about the text of an answer.
 
-They all go by the files as they were read. If the order, the schema or another layer changes after that,
-an edit doesn't notice. It reads the order and the schema before it waits for its turn.
-
 - **Sources.** A setting's source is the highest layer that sets it, and the value is that layer's.
   Its history has every other layer's value, in order, and nothing else. Looking up a key finds just
   what its names lead to, at any depth. Two layers that fit the schema never have a table and a
@@ -179,6 +179,8 @@ an edit doesn't notice. It reads the order and the schema before it waits for it
   you set or, after `unset`, what its other layers give.
 - **Consent.** Nothing is saved unless each other environment in the order was named with `--also`, or
   keeps that setting's value and source.
+- **Changed files.** A run that saves reads no file's text before it has the folder's lock. Before it saves,
+  it reads every layer in the order again, and each has the text that the edit was judged by.
 - **Writing.** Only `set` and `unset` write, and never in a dry run. A run saves at most once, after
   taking the folder's lock. A run whose save succeeded isn't then refused.
 - **Loading.** The order has just the environments and files that its file lists, and the schema has
@@ -205,8 +207,9 @@ an edit doesn't notice. It reads the order and the schema before it waits for it
   line is no longer than they allow.
 - That `set` picks the same file as `suggest`, that naming it with `--in` gives the same text and answer,
   and that an edit leaves every other byte as it was.
-- Saving: that the file keeps its permissions, that a link or a changed file is refused, that a killed
-  run leaves the old text or the new, and that two runs at once do what they would in turn.
+- Saving: that the file keeps its permissions, that a link or a changed order or schema is refused, that
+  the files are read again as late as can be, that a killed run leaves the old text or the new, and that
+  two runs at once do what they would in turn.
 - The rest of the answers' text, such as the lines for overridden values, affected environments, other
   layers and an edit's `-` and `+` lines. Also that listings are sorted, and which layer gets a tie.
 

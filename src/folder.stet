@@ -1,9 +1,9 @@
 // Reads a folder of configuration, and saves edits. An environment is loaded whole or not at all,
 // so a file with a problem is never skipped in favor of the layers below it.
-import file_changes { Snapshot }
 import io
-import system
+import system { Disk }
 import ./documents { Document, ParseError }
+import ./drafts
 import ./layers { Environment, Layer }
 import ./order { Order }
 import ./problems { Problems }
@@ -21,15 +21,29 @@ type Identity = (Int, Int)
 // Remembers the name under which each file was found.
 type Names = Map<Identity, Text>
 
-pub type Folder { path: Path, names: Names, pub readonly shape: Shape, pub readonly order: Order }
+// A file, and the text that it had when it was read.
+data Reading { source: Source, text: Text }
+
+pub type Folder {
+  path: Path,
+  names: Names,
+  order_and_schema: List<Reading>,
+  pub readonly shape: Shape,
+  pub readonly order: Order,
+}
 
 pub fn Folder.open(take path: Path, order_file: Source, schema_file: Source) -> Folder {
   var names: Names = Map(), found = Problems()
-  order_root = read_document(order_file, edit names).root
-  files = order.read_order(order_root, edit found) else fail broken_by(order_file.name, found)
-  schema_root = read_document(schema_file, edit names).root
-  shape = schema.read_shape(schema_root, edit found) else fail broken_by(schema_file.name, found)
-  Folder { path, names, shape, order: files }
+  listing = read_document(order_file, edit names)
+  files = order.read_order(listing.root, edit found) else fail broken_by(order_file.name, found)
+  types = read_document(schema_file, edit names)
+  shape = schema.read_shape(types.root, edit found) else fail broken_by(schema_file.name, found)
+  order_and_schema: List<Reading> = [
+    Reading { source: order_file, text: listing.source },
+    Reading { source: schema_file, text: types.source },
+  ]
+
+  Folder { path, names, order_and_schema, shape, order: files }
 }
 
 pub spec fn has_all_layers(environment: Environment, files: [Text], shape: Shape) -> Bool {
@@ -44,6 +58,12 @@ spec fn share_files(one: Environment, another: Environment) -> Bool {
   }
 }
 
+pub spec fn all_share_files(environments: [Environment]) -> Bool {
+  every one in environments {
+    every another in environments { share_files(one, another) }
+  }
+}
+
 // Loads the environments in `wanted`, or fails with the problems of all of their files.
 pub fn Folder.load(self, wanted: Order) -> List<Environment> {
   // No layer is dropped or moved, and each one fits the schema.
@@ -54,11 +74,7 @@ pub fn Folder.load(self, wanted: Order) -> List<Environment> {
   }
 
   // Environments that share a file see the same contents, so an edit to it means the same in each.
-  claim if succeeds {
-    every one in result {
-      every another in result { share_files(one, another) }
-    }
-  }
+  claim if succeeds { all_share_files(result) }
 
   var loaded = Map<Text, Frozen<Layer>>(), names = copy @names, problems = List<Text>()
   for file in files_in(wanted) {
@@ -115,9 +131,9 @@ pub fn Folder.refuse_other_names(self, files: [Text]) -> List<Text> {
 
 // Waits for other runs that edit this folder. A lock on just one file wouldn't do, since whom an
 // edit reaches depends on the other layers.
-pub fn Folder.lock(self) -> io.Lock {
+pub fn lock(path: Path) -> io.Lock {
   // The slash keeps a missing folder from being made as a file, but no Path may end in "/./".
-  folder: Path = if @path.display().ends_with("/.") { @path } else { "{@path}/" }
+  folder: Path = if path.display().ends_with("/.") { path } else { "{path}/" }
   io.lock(folder) catch io.Error(e) { fail broken(e.path, "can't be locked: {e.reason}") }
 }
 
@@ -131,23 +147,123 @@ pub fn Folder.refuse_link(self, file: Str) {
   }
 }
 
-// Saves a layer's new text in one step, if its file still has the text that was read.
-pub fn Folder.replace(self, was: Layer, now: Frozen<Layer>) {
-  claim before Snapshot.replace_if_unchanged(seen, _, saved, _) {
-    seen.bytes is some(expected)
-      and expected == was.document.source.bytes
-      and saved == now.document.source.bytes
+spec fn is_confirmed(file: Str, text: Str) -> Bool {
+  any read_text(source, _) returned found { source.name == file and found == text }
+}
+
+// Saves a layer's new text in one step, if the order, the schema and the layers of `environments`
+// all still have the text that was read.
+pub fn Folder.replace(self, was: Layer, now: Frozen<Layer>, environments: [Environment]) {
+  proved require all_share_files(environments)
+
+  claim before io.File.add(_, saved) { saved == now.document.source.bytes }
+  claim before Disk.publish(_, _, _) {
+    is_confirmed(was.file, was.document.source)
+      and every reading in @order_and_schema { is_confirmed(reading.source.name, reading.text) }
+      and every environment in environments {
+        every layer in environment.layers {
+          layer.file == was.file or is_confirmed(layer.file, layer.document.source)
+        }
+      }
   }
 
-  claim if succeeds { Snapshot.replace_if_unchanged returned _ }
+  claim if succeeds { Disk.publish returned :done }
 
-  as_read = Snapshot { bytes: copy was.document.source.bytes }
-  as_read.replace_if_unchanged(@path_of(was.file), now.document.source) catch io.Error(e) {
+  readings = @readings(environments, was)
+  drafts.save(@path_of(was.file), now.document.source, _ => {
+    refuse_changes(readings, was.file)
+  }) catch io.Error(e) {
     fail broken(was.file, match e.reason {
       :changed => "has changed since it was read, so it wasn't edited"
       :other => "may or may not have been edited, since the disk failed"
       else => "can't be written: {e.reason}"
     })
+  }
+}
+
+spec fn has_reading(readings: [Reading], file: Str, text: Str) -> Bool {
+  any reading in readings { reading.source.name == file and reading.text == text }
+}
+
+// Lists what an edit is based on. Its own file is last, since a change that's missed there is lost.
+fn Folder.readings(self, environments: [Environment], edited: Layer) -> List<Reading> {
+  proved require all_share_files(environments)
+
+  claim if succeeds {
+    has_reading(result, edited.file, edited.document.source)
+      and every reading in @order_and_schema {
+        has_reading(result, reading.source.name, reading.text)
+      }
+      and every environment in environments {
+        every layer in environment.layers {
+          layer.file == edited.file or has_reading(result, layer.file, layer.document.source)
+        }
+      }
+  }
+
+  var readings = copy @order_and_schema
+  by_file = layers_by_file(environments)
+  for file, layer in by_file {
+    invariant every reading in @order_and_schema {
+      has_reading(readings, reading.source.name, reading.text)
+    }
+
+    invariant every name, done in by_file {
+      _rest.has(name)
+        or name == edited.file
+        or has_reading(readings, done.file, done.document.source)
+    }
+
+    if file != edited.file { readings.push(@reading_of(layer.value)) }
+  }
+
+  readings + [@reading_of(edited)]
+}
+
+fn layers_by_file(environments: [Environment]) -> Map<Text, Frozen<Layer>> {
+  proved require all_share_files(environments)
+
+  claim every environment in environments {
+    every layer in environment.layers { identical(result.get(layer.file), layer) }
+  }
+
+  Map.of(environments.flat_map(environment => environment.layers), layer => (layer.file, layer))
+}
+
+fn Folder.reading_of(self, layer: Layer) -> Reading {
+  Reading {
+    source: Source { name: layer.file, path: @path_of(layer.file) },
+    text: layer.document.source,
+  }
+}
+
+// Also refuses a file that has gained a second name, though its text may be the same.
+fn refuse_changes(readings: [Reading], edited: Str) {
+  claim if succeeds {
+    every reading in readings { is_confirmed(reading.source.name, reading.text) }
+  }
+
+  var names: Names = Map(), problems = List<Text>()
+  for reading in readings {
+    refuse_change(reading, edited, edit names) catch e { problems.append(e.problems) }
+  }
+
+  if not problems.is_empty() { fail Broken { problems } }
+}
+
+fn refuse_change(reading: Reading, edited: Str, edit names: Names) {
+  file = reading.source.name
+  text: Text? = read_text(reading.source, edit names) catch io.Error(e) {
+    if e.reason is not :missing | :not_file | :too_large | :not_utf8 | :changed {
+      fail broken(file, "can't be read: {e.reason}")
+    }
+
+    none
+  }
+
+  if text != reading.text {
+    subject = if file == edited { "it" } else { edited }
+    fail broken(file, "has changed since it was read, so {subject} wasn't edited")
   }
 }
 

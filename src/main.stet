@@ -217,6 +217,10 @@ fn make_edit(
   consent: Consent,
 ) -> Text {
   require target < environments.size
+  proved require folder.all_share_files(environments)
+
+  // The files that have to be unchanged are those that the edit was judged by.
+  claim before Folder.replace(_, _, _, all) { identical(all, environments) }
 
   // What's saved loads, and differs from what was read in just this setting.
   claim before Folder.replace(_, was, now) {
@@ -274,7 +278,7 @@ fn make_edit(
   if consent.dry_run { return output }
 
   require_consent(environments, affected.filter(at => at != target), consent.also)
-  config.replace(layer, edited)
+  config.replace(layer, edited, environments)
   output
 }
 
@@ -305,18 +309,19 @@ fn Command.may_write(self) -> Bool {
 
 fn answer(options: Options) -> Text {
   // Only a real run of `set` or `unset` writes, to one file, and only once it has had its turn.
-  claim never uses files except [files.read, Folder.lock, Folder.replace]
+  claim never uses files except [files.read, folder.lock, Folder.replace]
   claim Folder.replace.calls.size <= 1
   claim before Folder.replace(_, _, _) {
-    Folder.lock returned _ and match options.command {
+    folder.lock returned _ and match options.command {
       :set(_, _, _, _, consent) | :unset(_, _, consent) => not consent.dry_run
       else => false
     }
   }
 
   // A run that may write reads no file while it's still to have its turn.
+  claim folder.lock.calls.size <= 1
   claim before io.read_text(_, _) {
-    if options.command.may_write() { Folder.lock returned _ or Folder.lock failed _ }
+    if options.command.may_write() { folder.lock returned _ or folder.lock failed _ }
   }
 
   // With --in, no other file is ever edited.
@@ -330,13 +335,19 @@ fn answer(options: Options) -> Text {
   claim if fails { Folder.replace never returned _ }
 
   path = options.folder.path()
-  config = Folder.open(
-    path,
-    source(options.order, path, "order.toml"),
-    source(options.schema, path, "schema.toml"),
-  )
+  order_file = source(options.order, path, "order.toml")
+  schema_file = source(options.schema, path, "schema.toml")
+  _lock: io.Lock? = if options.command.may_write() {
+    folder.lock(path) catch e {
+      // Any problem here is told as `suggest` would.
+      _ = Folder.open(path, order_file, schema_file)
+      fail e
+    }
+  } else {
+    none
+  }
 
-  _lock: io.Lock? = if options.command.may_write() { config.lock() } else { none }
+  config = Folder.open(path, order_file, schema_file)
   match options.command {
     :explain(name, key) => explain(config, name, key)
     :suggest(name, key, value) => suggest(config, name, key, value)

@@ -1191,3 +1191,27 @@ test "whichever file breaks or goes during a run, only the instant before the sa
     expect missed_at.keys() == [renamed_at - 1]
   })
 }
+
+test "a layer that becomes a link during a run stops the edit, though its text is the same"
+    with scenarios, Parser = MotdParser {} {
+  with_tool(() => {
+    for operation in 1..1000 {
+      remove_file("c/dev.toml")
+      write_prod_and_dev()
+      write_file("c/dev.toml", `motd = "old"`)
+      (result, has_draft) = sim.pause_at_file_operation(
+        operation,
+        1m,
+        () => run_command("c set prod motd new"),
+        _ => {
+          io.remove("c/dev.toml")
+          file_details.make_hard_link("c/app.toml", "c/dev.toml")
+          io.list_names("c").any(name => name.starts_with("."))
+        },
+      )
+
+      expect result.exit_code == 1 and result.stderr.contains("is the same file as")
+      if has_draft == true { break }
+    }
+  })
+}
