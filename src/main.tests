@@ -1215,3 +1215,32 @@ test "a layer that becomes a link during a run stops the edit, though its text i
     }
   })
 }
+
+const service = 1234
+const operator = 1000
+const operators = 50
+
+// Gives the file away, and makes later runs an operator's, who has no right to do that.
+fn hand_over(path: Path, user: Int, group: Int, mode: Int) {
+  scenarios.main_host().edit_disk(disk => disk.user = 0)
+  file_details.chown(path, user, group)
+  file_details.chmod(path, mode)
+  scenarios.main_host().edit_disk(disk => (disk.user, disk.group) = (operator, operators))
+}
+
+test "a service's file isn't taken from it, unless anyone may read it" with scenarios {
+  with_tool(() => {
+    write_base_and_prod()
+    hand_over("c/prod.toml", service, operators, 0o660)
+    for command in ["set prod timeout 7", "unset prod timeout"] {
+      expect run_command("c {command}") == refused(1, [
+        "prod.toml: wasn't edited, since its owner can't be kept, and might no longer be able to read it",
+      ])
+      expect run_command("c {command} --dry-run").stdout.starts_with("Would edit prod.toml")
+    }
+
+    expect read_file("c/prod.toml") == "timeout = 5\n"
+    hand_over("c/prod.toml", service, operators, 0o664)
+    expect run_command("c set prod timeout 7") == answered(five_to_seven)
+  })
+}
