@@ -1244,3 +1244,37 @@ test "a service's file isn't taken from it, unless anyone may read it" with scen
     expect run_command("c set prod timeout 7") == answered(five_to_seven)
   })
 }
+
+const strangers = 60
+
+// Says whether each kind of person may read the file, as the kernel would.
+fn readers(path: Path) -> List<Bool> {
+  file = file_details.metadata(path, true) else panic("the file is there")
+  both: List<Int> = [operators, strangers]
+  memberships: List<List<Int>> = [[], [operators], [strangers], both]
+  var people: List<(Int, List<Int>)> = [(operator, [operators])]
+  for groups in memberships { people.append([(service, groups), (4321, groups)]) }
+  people.map(((user, groups)) => {
+    bit = if user == file.user { 0o400 } else if groups.has(file.group) { 0o040 } else { 0o004 }
+    (file.mode & bit) != 0
+  })
+}
+
+test "whoever could read a file before an edit can read it afterward"
+    with scenarios, Parser = MotdParser {} {
+  (user, group) = (each(operator, service), each(operators, strangers))
+  mode = each(0o400, 0o600, 0o200) | each(0o000, 0o040, 0o060, 0o020) | each(0o0, 0o4, 0o6, 0o2)
+  with_tool(() => {
+    write_prod_and_dev()
+    hand_over("c/app.toml", user, group, mode)
+    before = readers("c/app.toml")
+    result = run_command("c set prod motd new")
+    after = readers("c/app.toml")
+    for at, could_read in before { expect after[at] or not could_read }
+
+    // Only an owner or a group that can't be kept is a reason to refuse a file that can be edited.
+    if group == operators and (mode & 0o600) == 0o600 {
+      expect result.exit_code == if user == operator or (mode & 0o444) == 0o444 { 0 } else { 1 }
+    }
+  })
+}
