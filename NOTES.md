@@ -1,7 +1,8 @@
 # Notes
 
 ## Open questions
-None.
+- A file whose owner can't be kept is edited if its mode lets everyone read it. But what if its ACL denies
+  reading to that owner by name, or to any group? The edit could then break rule 15, so it's refused.
 
 ## Rules that must always hold
 1. The file that's named as a setting's source is the one whose value won, however deep the setting is.
@@ -30,6 +31,7 @@ None.
 13. The program reads only the folder and the files that the command line names.
 14. No edit is saved on the strength of an order, schema or layer that has since changed, short of the
     instant before the save.
+15. Whoever could read a file before an edit can read it afterward.
 
 ## Other rules
 - `explain` reads only its own environment's files. `suggest`, `set` and `unset` read every
@@ -70,5 +72,6 @@ None.
   so someone who may only read can still preview an edit.
 - The `-` and `+` lines are shown as they are in the file, with nothing escaped. Every line of a value
   that's replaced is a `-` line.
+- If a file's group can't be kept, and has other rights than everyone else, the file can't be written.
 - An edit puts a new file in the old one's place, so its folder has to be writable too, and a hard link
   that the order doesn't list keeps the old text. A link to a folder on the way to the file is followed.

@@ -56,9 +56,14 @@ lines as after it.
 Name each other environment whose value or source changes with `--also NAME`, or the run is refused with
 exit code 2. `--dry-run` shows the answer, writes nothing and needs no `--also`.
 
-The file is replaced in one step, and keeps its permissions. If it's a symbolic link or can't be written,
-the run is refused with exit code 1. If the disk fails during the save, the message says that the file may
-have been edited.
+The file is replaced in one step. If it's a symbolic link or can't be written, the run is refused with exit
+code 1. If the disk fails during the save, the message says that the file may have been edited.
+
+The file keeps its owner and its permissions, but not the setuid, setgid and sticky bits. If the owner can't
+be kept, as when the file is someone else's and you have no right to give files away, the run is refused
+with exit code 1. The one exception is a file whose mode lets owner, group and others all read it, and that
+has no ACL which might then keep its owner from reading. That file is edited, and becomes yours. A dry run
+doesn't ask about the owner.
 
 Runs on one folder take turns, and each goes by the files as they are once its turn begins. If the order,
 the schema or any layer has other text or is gone when it comes to save, the run is refused with exit code
@@ -207,9 +212,9 @@ names to be different files. Only **Listings** says anything about the text of a
   line is no longer than they allow.
 - That `set` picks the same file as `suggest`, that naming it with `--in` gives the same text and answer,
   and that an edit leaves every other byte as it was.
-- Saving: that the file keeps its permissions, that a link or a changed order or schema is refused, that
-  the files are read again as late as can be, that a killed run leaves the old text or the new, and that
-  two runs at once do what they would in turn.
+- Saving: that the file keeps its permissions and its readers, that a link or a changed order or schema is
+  refused, that the files are read again as late as can be, that a killed run leaves the old text or the
+  new, and that two runs at once do what they would in turn.
 - The rest of the answers' text, such as the lines for overridden values, affected environments, other
   layers and an edit's `-` and `+` lines. Also that listings are sorted, and which layer gets a tie.
 
@@ -228,5 +233,6 @@ Beside the tests in src/, these run the built program:
 - test/links.py links the files of random folders together, edits the one that an answer names, and
   checks that the answer told of every environment that the edit reached.
 - test/turns.py holds a folder's lock, and checks that edits wait for it however they spell the folder.
+- test/owners.py edits another user's file, with and without the right to give files away. It needs root.
 - test/edges.py makes the largest edit that's allowed at each limit, and loads the file again.
 - test/large.py runs the largest files, and hostile ones, and test/run.sh tries links and pipes.

@@ -6,6 +6,7 @@ import ./documents { Document, ParseError }
 import ./drafts
 import ./layers { Environment, Layer }
 import ./order { Order }
+import ./owners
 import ./problems { Problems }
 import ./schema { Shape }
 
@@ -170,7 +171,13 @@ pub fn Folder.replace(self, was: Layer, now: Frozen<Layer>, environments: [Envir
   claim if succeeds { Disk.publish returned :done }
 
   readings = @readings(environments, was)
-  drafts.save(@path_of(was.file), now.document.source, _ => {
+  path = @path_of(was.file)
+  drafts.save(path, now.document.source, draft => {
+    if owners.is_shut_out(path, draft) {
+      reason = "its owner can't be kept, and might no longer be able to read it"
+      fail broken(was.file, "wasn't edited, since {reason}")
+    }
+
     refuse_changes(readings, was.file)
   }) catch io.Error(e) {
     fail broken(was.file, match e.reason {
