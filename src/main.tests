@@ -1278,3 +1278,22 @@ test "whoever could read a file before an edit can read it afterward"
     }
   })
 }
+
+test "the order or the schema in another role is called what it is" with scenarios {
+  with_tool(() => {
+    write_base_and_prod()
+    expect run_command("c --schema c/order.toml check")
+      == refused(1, ["c/order.toml: is the order, so it can't be the schema"])
+    for role in ["schema", "order"] {
+      write_file("c/order.toml", "prod = ['base.toml', '{role}.toml']")
+      for command in [
+        "check",
+        "explain prod timeout",
+        "--{role} c/{role}.toml set prod timeout 7",
+      ] {
+        expect run_command("c {command}")
+          == refused(1, ["{role}.toml: is the {role}, so it can't be a layer"])
+      }
+    }
+  })
+}

@@ -26,8 +26,8 @@ fn acl_may_deny(file: io.File, user: Int) -> Bool {
   }
 
   for at in 4..acl.size by 8 {
-    (some(tag), some(rights), some(id)) = (acl.le16(at), acl.le16(at + 2), acl.le32(at + 4))
-      else fail file.error(:invalid)
+    (some(tag), some(rights), some(id)) =
+      (acl.le16(at), acl.le16(at + 2), acl.le32(at + 4)) else fail file.error(:invalid)
 
     may_apply = tag == owning_group or tag == named_group or (tag == named_user and id == user)
     if may_apply and (rights & right_to_read) == 0 { return true }
