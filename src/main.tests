@@ -1297,3 +1297,38 @@ test "the order or the schema in another role is called what it is" with scenari
     }
   })
 }
+
+test "files that are replaced by copies at any point in a run don't change its answer"
+    with scenarios, Parser = MotdParser {} {
+  text = `motd = "string"`  // This does for the schema and for a layer.
+  files = ["schema.toml", "app.toml", "dev.toml"]
+  (one, another) = (each(files), each(files))
+  if one == another { return }
+
+  command =
+    each("check", "explain prod", "explain dev", "suggest prod motd new", "set dev motd new")
+  with_tool(() => {
+    write_prod_and_dev()
+    for file in files { write_file("c/{file}", text) }
+    expected = run_command("c {command}")
+    expect expected.exit_code == 0
+    for operation in 1..1000 {
+      write_file("c/dev.toml", text)
+      (result, paused) = sim.pause_at_file_operation(
+        operation,
+        1m,
+        () => run_command("c {command}"),
+        _ => {
+          // One file's inode goes to the other, as when the disk uses it again.
+          if read_file("c/dev.toml") == text {
+            io.rename("c/{one}", "c/{another}")
+            write_file("c/{one}", text)
+          }
+        },
+      )
+
+      if paused is none { break }
+      expect result == expected
+    }
+  })
+}
