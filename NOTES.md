@@ -62,6 +62,8 @@
 - Two names for one file, by a symbolic or hard link, are refused, since an edit would reach both.
   `explain` refuses if either name is one of its own layers. If it can't follow another environment's
   name, as when that leads out of the folder, it answers, and warns on standard error.
+- The order and the schema can't be layers, or each other. The refusal says which of them the file is,
+  whether it was reached by its own name or by a link.
 - Runs of `set` and `unset` on one folder take turns, even for different files, since one's edit can
   change whom the other's reaches. A dry run doesn't wait.
 - A file that's rewritten with the same text during a run hasn't changed, unless it's now a link to

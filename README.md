@@ -200,8 +200,8 @@ names to be different files. Only **Listings** says anything about the text of a
 
 - The Python code, and building a file's tables from its answer. That includes the one spelling of
   each value, and the limits on time and memory.
-- Reading and writing the right file on disk for each name, and no other. Also refusing a file that has
-  two names, reading your question, and printing the answer.
+- Reading and writing the right file on disk for each name, and no other. Also refusing just the files that
+  have two names, reading your question, and printing the answer.
 - That a run which says `Edited` has saved the edit, and that `No edit is needed` is said only when it's
   true. The proofs would allow saving nothing.
 - That sound files and questions are accepted. The proofs would allow refusing them.
@@ -232,6 +232,7 @@ Beside the tests in src/, these run the built program:
 - test/replacements.py does the same for an array of tables, in brackets or in sections.
 - test/links.py links the files of random folders together, edits the one that an answer names, and
   checks that the answer told of every environment that the edit reached.
+- test/churn.py replaces files over and over during runs, and checks that none is taken for another.
 - test/turns.py holds a folder's lock, and checks that edits wait for it however they spell the folder.
 - test/owners.py edits another user's file, with and without the right to give files away. It needs root.
 - test/edges.py makes the largest edit that's allowed at each limit, and loads the file again.

@@ -13,14 +13,21 @@ import ./schema { Shape }
 // Each problem is a line that starts with its file's name.
 pub data Broken { problems: List<Text> }
 
-// `name` is what messages call the file.
-pub data Source { name: Text, path: Path }
+pub table Role | title: Str {
+  order  | "the order"
+  schema | "the schema"
+  layer  | "a layer"
+}
 
-// A file's device and inode, which are the same under all of its names.
+// `name` is what messages call the file.
+pub data Source { name: Text, path: Path, role: Role }
+
+// A file's device and inode, which are the same under all of its names. Once the file is removed
+// or replaced, another may get them, so `is_one_file` has the last word.
 type Identity = (Int, Int)
 
 // Remembers the name under which each file was found.
-type Names = Map<Identity, Text>
+type Names = Map<Identity, Source>
 
 // A file, and the text that it had when it was read.
 data Reading { source: Source, text: Text }
@@ -112,16 +119,16 @@ pub fn Folder.refuse_other_names(self, files: [Text]) -> List<Text> {
 
   var names: Names = Map(), problems = List<Text>(), warnings = List<Text>()
   for file in all {
-    found = io.stat(@path_of(file)) catch io.Error(e) {
+    source = @source_of(file)
+    {
+      stat = io.stat(source.path) else continue
+      if ours.has(file) {
+        names[identity(stat)] = source
+      } else if names.get(identity(stat)) is some(first) and is_one_file(first.path, source.path) {
+        problems.append(second_name(source, first).problems)
+      }
+    } catch io.Error(e) {
       warnings.push("{file}: can't tell if it's another name for one of these layers: {e.reason}")
-      continue
-    }
-
-    stat = found else continue
-    if ours.has(file) {
-      names[identity(stat)] = file
-    } else if names.get(identity(stat)) is some(first) {
-      problems.append(second_name(file, first).problems)
     }
   }
 
@@ -238,10 +245,7 @@ fn layers_by_file(environments: [Environment]) -> Map<Text, Frozen<Layer>> {
 }
 
 fn Folder.reading_of(self, layer: Layer) -> Reading {
-  Reading {
-    source: Source { name: layer.file, path: @path_of(layer.file) },
-    text: layer.document.source,
-  }
+  Reading { source: @source_of(layer.file), text: layer.document.source }
 }
 
 // Also refuses a file that has gained a second name, though its text may be the same.
@@ -278,12 +282,16 @@ fn Folder.path_of(self, file: Str) -> Path {
   @path.inside(file) else fail broken(file, "isn't a path inside the folder")
 }
 
+fn Folder.source_of(self, file: Str) -> Source {
+  Source { name: file, path: @path_of(file), role: :layer }
+}
+
 fn Folder.read_layer(self, file: Str, edit names: Names) -> Layer {
   claim if succeeds {
     result.file == file and schema.fits(result.document.root, @shape)
   }
 
-  document = read_document(Source { name: file, path: @path_of(file) }, edit names)
+  document = read_document(@source_of(file), edit names)
   var found = Problems()
   schema.check(document.root, @shape, edit found)
   if found.count > 0 { fail broken_by(file, found) }
@@ -308,17 +316,29 @@ fn read_text(source: Source, edit names: Names) -> Text {
   // A named pipe would keep the read waiting.
   if stat.kind != :file { fail io.error(source.path, :not_file) }
 
-  if names.get(identity(stat)) is some(first) { fail second_name(source.name, first) }
+  if names.get(identity(stat)) is some(first) and is_one_file(source.path, first.path) {
+    fail second_name(source, first)
+  }
 
-  names[identity(stat)] = source.name
+  names[identity(stat)] = source
   io.read_text(source.path, max_bytes: documents.max_bytes)
 }
 
 fn identity(stat: io.Stat) -> Identity { (stat.device, stat.inode) }
 
+// Keeps `one` open while it looks at `another`, so that its inode can't be given away meanwhile.
+fn is_one_file(one: Path, another: Path) -> Bool {
+  held = io.open(one) catch io.Error { reason: :missing, .. } { return false }
+  io.stat(another) is some(stat) and stat.is_same_file(held.stat())
+}
+
 // If a link gave a file two names, an edit under one would reach the other's environments unseen.
-fn second_name(file: Str, first: Str) -> Broken {
-  broken(file, "is the same file as {first}, and a file can have only one name here")
+fn second_name(source: Source, first: Source) -> Broken {
+  broken(source.name, if first.role == :layer {
+    "is the same file as {first.name}, and a file can have only one name here"
+  } else {
+    "is {first.role.title}, so it can't be {source.role.title}"
+  })
 }
 
 pub fn broken(file: Str, message: Str) -> Broken { Broken { problems: ["{file}: {message}"] } }
