@@ -14,9 +14,9 @@ import ./schema { Shape }
 pub data Broken { problems: List<Text> }
 
 pub table Role | title: Str {
-  order  | "the order"
-  schema | "the schema"
-  layer  | "a layer"
+  order        | "the order"
+  schema       | "the schema"
+  layer        | "a layer"
 }
 
 // `name` is what messages call the file.
@@ -334,11 +334,14 @@ fn is_one_file(one: Path, another: Path) -> Bool {
 
 // If a link gave a file two names, an edit under one would reach the other's environments unseen.
 fn second_name(source: Source, first: Source) -> Broken {
-  broken(source.name, if first.role == :layer {
-    "is the same file as {first.name}, and a file can have only one name here"
-  } else {
-    "is {first.role.title}, so it can't be {source.role.title}"
-  })
+  broken(
+    source.name,
+    if first.role == :layer {
+      "is the same file as {first.name}, and a file can have only one name here"
+    } else {
+      "is {first.role.title}, so it can't be {source.role.title}"
+    },
+  )
 }
 
 pub fn broken(file: Str, message: Str) -> Broken { Broken { problems: ["{file}: {message}"] } }

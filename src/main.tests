@@ -1332,3 +1332,18 @@ test "files that are replaced by copies at any point in a run don't change its a
     }
   })
 }
+
+test "no command starts a parser for each small file" with scenarios {
+  command =
+    each("check", "explain all", "suggest all timeout 7", "set all timeout 7", "unset all timeout")
+  with_tool(() => {
+    write_base_and_prod()
+    files = List.filled_by(100, at => "t{at}.toml")
+    for at, file in files { write_file("c/{file}", "timeout = {at}") }
+    write_file("c/order.toml", "all = ['{files.join("', '")}']")
+    expect run_command("c {command}").exit_code == 0
+
+    // That's for the order, the schema, the layers, a typed key and value, and the edited file.
+    expect Parser.parse.calls.size <= 6
+  })
+}
