@@ -32,6 +32,7 @@
 14. No edit is saved on the strength of an order, schema or layer that has since changed, short of the
     instant before the save.
 15. Whoever could read a file before an edit can read it afterward.
+16. A file's values and problems never depend on which other files are parsed in the same run.
 
 ## Other rules
 - `explain` reads only its own environment's files. `suggest`, `set` and `unset` read every
@@ -46,6 +47,7 @@
   that the layer would work too.
 - A file that can't be read or parsed, or is over a limit, has just that one problem. Nothing more is
   read after an order or a schema that has problems.
+- With 5,000 tenants that have a one-line file each, every command finishes within 10 seconds.
 - A value that's typed for `suggest` or `set` isn't a file, so all of its problems are printed.
 - `explain` sorts settings by their names' bytes, a name at a time.
 - A file that starts with a byte-order mark is refused, as tomllib refuses it.

@@ -153,6 +153,9 @@ A file may have 1 MiB, 100,000 values, 32 levels of nesting, and 1,000 bytes in 
 Parsing it may take 30 seconds and 1 GiB, and may return 4 MiB (4,194,304 bytes) of names and values,
 which only a faulty parser would reach. A file at those limits on size takes about a second.
 
+Small files are parsed in batches, so a folder of 5,000 one-line files takes about a second too. If a batch
+runs out of time or memory, the files that it left are parsed one at a time, each with its own limits.
+
 `suggest` and `set` refuse, with exit code 1, if the file to edit may be too full, and don't fall back on
 another. That file needs room within its 1 MiB for the whole `key = value` and 13 more bytes, and within
 its 100,000 values for the new ones and for each table in the key. What the edit would remove isn't
@@ -199,7 +202,7 @@ names to be different files. Only **Listings** says anything about the text of a
 ## What's only tested
 
 - The Python code, and building a file's tables from its answer. That includes the one spelling of
-  each value, and the limits on time and memory.
+  each value, the limits on time and memory, and that a file ends up the same in a batch as alone.
 - Reading and writing the right file on disk for each name, and no other. Also refusing just the files that
   have two names, reading your question, and printing the answer.
 - That a run which says `Edited` has saved the edit, and that `No edit is needed` is said only when it's
@@ -236,4 +239,5 @@ Beside the tests in src/, these run the built program:
 - test/turns.py holds a folder's lock, and checks that edits wait for it however they spell the folder.
 - test/owners.py edits another user's file, with and without the right to give files away. It needs root.
 - test/edges.py makes the largest edit that's allowed at each limit, and loads the file again.
+- test/tenants.py gives each command 10 seconds on 5,000 tenants' files, and then breaks some of them.
 - test/large.py runs the largest files, and hostile ones, and test/run.sh tries links and pipes.

@@ -1,6 +1,6 @@
 // Parses TOML through Python, and limits the size and depth of what comes back.
 import printf
-import ./parser { Node, Parser }
+import ./parser { Answer, Node, Parser }
 import ./toml { Key, Value }
 
 pub const max_bytes = 1 << 20
@@ -14,6 +14,11 @@ pub const max_key_bytes = 1_000
 // This is for all the names and scalars that the parser returns. They can have more bytes than the
 // text, since `1e15` comes back with all of its digits.
 const max_parsed_bytes = 4 << 20
+
+// Starting Python takes far longer than parsing a small file, so small files share a process. But
+// tomllib's time and memory can grow with the square of a file's size, so the squares in a batch
+// add up to no more than one file's of 16 KiB. At worst, that takes a few seconds and 300 MB.
+const max_batch_cost = (16 << 10) * (16 << 10)
 
 pub type Document {
   pub readonly source: Text,
@@ -34,6 +39,8 @@ pub type ParseError =
   | key_too_long
   | timed_out
   | parser_broke
+
+pub type Parsed = ok(Document) | failed(ParseError)
 
 pub fn ParseError.message(self) -> Text {
   match self {
@@ -102,6 +109,53 @@ pub fn parse(source: Str) -> Document {
     :timed_out => fail ParseError.timed_out
     :canceled | :malformed => fail ParseError.parser_broke
   }
+
+  build_document(source, nodes)
+}
+
+// Parses the first of `sources`, and as many after it as can share its process. Each ends up as it
+// would from `parse`.
+pub fn parse_batch(sources: [Text]) -> List<Parsed> {
+  require not sources.is_empty()
+
+  claim 0 < result.size <= sources.size and every at, parsed in result {
+    if parsed is :ok(document) { document.source == sources[at] }
+  }
+
+  batch = sources[..batch_size(sources)]
+  answers = ask_together(batch)
+  List.filled_by(batch.size, at => Parsed.ok(settle(batch[at], answers[at])) catch e { :failed(e) })
+}
+
+fn batch_size(sources: [Text]) -> Size {
+  var cost: i128 = 0
+  for at, source in sources {
+    cost += i128(source.size) * source.size
+    if cost > max_batch_cost { return max(at, 1) }
+  }
+
+  sources.size
+}
+
+// If the batch as a whole fails, there's no telling which file is to blame.
+fn ask_together(batch: [Text]) -> List<Answer> {
+  if batch.size > 1 and Parser.parse_each(batch) is :ok(answers) and answers.size == batch.size {
+    return answers
+  }
+
+  List.filled(batch.size, Answer.undecided)
+}
+
+fn settle(source: Str, answer: Answer) -> Document {
+  match answer {
+    :nodes(nodes) => build_document(source, nodes)
+    :rejected(rejected) => fail ParseError.not_toml(rejected.message)
+    :undecided => parse(source)
+  }
+}
+
+fn build_document(source: Str, nodes: [Node]) -> Document {
+  require source.size <= max_bytes
 
   Document { source, root: build_root(nodes), value_count: nodes.size }
 }

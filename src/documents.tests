@@ -1,3 +1,4 @@
+import random
 import ./toml { Scalar }
 
 fn reworded(value: Str) -> Text {
@@ -117,4 +118,67 @@ test "a real file that's made to grow as it's parsed still loads" {
 test "a parse that takes too long is refused" {
   Parser.parse.answer_next(:timed_out)
   expect parse("") fails :timed_out
+}
+
+fn parse_alone(source: Str) -> Parsed {
+  Parsed.ok(parse(source)) catch e { :failed(e) }
+}
+
+fn parse_in_batches(sources: [Text]) -> List<Parsed> {
+  var all = List<Parsed>()
+  while all.size < sources.size { all.append(parse_batch(sources[all.size..])) }
+  all
+}
+
+test "a document ends up the same, whichever others are parsed with it" {
+  samples: List<Text> = [
+    "",
+    "a = 1",
+    "a = 2",
+    "[a]\nb = 2027-01-07T05:00:00+01:00",
+    `a = """`,
+    `"""`,
+    "a = [",
+    "]",
+    "a = \0",
+    "\u{feff}a = 1",
+    "a = {"9".repeat(5000)}",
+    "a = 0x{"f".repeat(5000)}",
+    "{"a".repeat(1001)} = 1",
+    nested_arrays(33),
+    nested_arrays(5000),
+    "#".repeat(12_000),
+    "#".repeat(20_000),
+  ]
+
+  alone = samples.map(source => parse_alone(source))
+  var rng = random.new(1)
+  picks = List.filled_by(300, _ => rng.below(samples.size))
+  expect parse_in_batches(picks.map(at => samples[at])) == picks.map(at => alone[at])
+}
+
+test "a document runs out of stack at the same depth in a batch as alone" {
+  sources = List.filled_by(40, at => nested_arrays(470 + at))
+  parsed = parse_in_batches(sources)
+  expect parsed == sources.map(source => parse_alone(source))
+  expect parsed.first() == :failed(:too_deep)
+  expect parsed.last() == :failed(:not_toml("it's nested too deeply"))
+}
+
+test "a batch that fails gets no document blamed" {
+  Parser.parse_each.answer_next(each(:timed_out, :malformed, :ok([]), :ok([:nodes([:table([])])])))
+  Parser.parse.answer_next(:timed_out)
+  expect parse_batch(["slow = 1", "a = 1"]) == [:failed(:timed_out), parse_alone("a = 1")]
+}
+
+test "each document in a batch has its own limits on what the parser returns" {
+  full: Answer = :nodes([:table(["a"]), string_of(4_194_303)])
+  Parser.parse_each.answer_next(:ok([full, :nodes([:table(["a"]), string_of(4_194_304)]), full]))
+  expect parse_batch(["", "", ""]) is [:ok(_), :failed(:too_many_parsed_bytes), :ok(_)]
+}
+
+test "a document that's large enough to be slow shares no process" {
+  large = "#".repeat(16_385)
+  expect parse_batch(["a = 1", "b = 1", large]).size == 2
+  expect parse_batch([large, "a = 1"]).size == 1
 }

@@ -2,7 +2,7 @@
 // so a file with a problem is never skipped in favor of the layers below it.
 import io
 import system { Disk }
-import ./documents { Document, ParseError }
+import ./documents { Document, ParseError, Parsed }
 import ./drafts
 import ./layers { Environment, Layer }
 import ./order { Order }
@@ -84,23 +84,7 @@ pub fn Folder.load(self, wanted: Order) -> List<Environment> {
   // Environments that share a file see the same contents, so an edit to it means the same in each.
   claim if succeeds { all_share_files(result) }
 
-  var loaded = Map<Text, Frozen<Layer>>(), names = copy @names, problems = List<Text>()
-  for file in files_in(wanted) {
-    // This makes the proof much quicker.
-    invariant every name, layer in loaded {
-      layer.file == name and schema.fits(layer.document.root, @shape)
-    }
-
-    layer = @read_layer(file, edit names) catch e {
-      problems.append(e.problems)
-      continue
-    }
-
-    loaded[file] = Frozen.of(layer)
-  }
-
-  if not problems.is_empty() { fail Broken { problems } }
-
+  loaded = @read_layers(files_in(wanted).keys())
   wanted.map((name, list) => Environment { name, layers: list.map(file => loaded[file]) })
 }
 
@@ -286,12 +270,57 @@ fn Folder.source_of(self, file: Str) -> Source {
   Source { name: file, path: @path_of(file), role: :layer }
 }
 
-fn Folder.read_layer(self, file: Str, edit names: Names) -> Layer {
+// Every file is read before any is parsed, so that they're seen at nearly the same moment.
+fn Folder.read_layers(self, files: [Text]) -> Map<Text, Frozen<Layer>> {
+  claim if succeeds {
+    every name, layer in result {
+      layer.file == name and schema.fits(layer.document.root, @shape)
+    }
+  }
+
+  var names = copy @names, readable = List<Text>(), texts = List<Text>()
+  var problems = Map<Text, List<Text>>()
+  for file in files {
+    text = read_source(@source_of(file), edit names) catch e {
+      problems[file] = e.problems
+      continue
+    }
+
+    readable.push(file)
+    texts.push(text)
+  }
+
+  var loaded = Map<Text, Frozen<Layer>>(), done: Size = 0
+  while done < texts.size {
+    for parsed in take documents.parse_batch(texts[done..]) {
+      file = readable[done]
+      done += 1
+      layer = @check_layer(file, parsed) catch e {
+        problems[file] = e.problems
+        continue
+      }
+
+      loaded[file] = Frozen.of(layer)
+    }
+  }
+
+  if not problems.is_empty() {
+    fail Broken { problems: files.flat_map(file => problems.get(file) else []) }
+  }
+
+  loaded
+}
+
+fn Folder.check_layer(self, file: Str, take parsed: Parsed) -> Layer {
   claim if succeeds {
     result.file == file and schema.fits(result.document.root, @shape)
   }
 
-  document = read_document(@source_of(file), edit names)
+  document = match take parsed {
+    :ok(document) => document
+    :failed(e) => fail broken(file, e.message())
+  }
+
   var found = Problems()
   schema.check(document.root, @shape, edit found)
   if found.count > 0 { fail broken_by(file, found) }
@@ -300,14 +329,17 @@ fn Folder.read_layer(self, file: Str, edit names: Names) -> Layer {
 }
 
 fn read_document(source: Source, edit names: Names) -> Document {
-  text = read_text(source, edit names) catch io.Error(e) {
+  text = read_source(source, edit names)
+  documents.parse(text) catch e { fail broken(source.name, e.message()) }
+}
+
+fn read_source(source: Source, edit names: Names) -> Text {
+  read_text(source, edit names) catch io.Error(e) {
     fail broken(source.name, match e.reason {
       :too_large => ParseError.too_many_bytes.message()
       else => "can't be read: {e.reason}"
     })
   }
-
-  documents.parse(text) catch e { fail broken(source.name, e.message()) }
 }
 
 fn read_text(source: Source, edit names: Names) -> Text {

@@ -984,6 +984,10 @@ MotdParser is Parser {
 
     :failed(parser.Rejected { message: "the test didn't write this" })
   }
+
+  fn parse_each(self, sources: [Text]) -> Parser.parse_each {
+    :ok(sources.map(_ => parser.Answer.undecided))
+  }
 }
 
 test "a kill, a power loss or a failing disk leaves the old text or the new"
@@ -1344,6 +1348,6 @@ test "no command starts a parser for each small file" with scenarios {
     expect run_command("c {command}").exit_code == 0
 
     // That's for the order, the schema, the layers, a typed key and value, and the edited file.
-    expect Parser.parse.calls.size <= 6
+    expect Parser.parse.calls.size + Parser.parse_each.calls.size <= 6
   })
 }

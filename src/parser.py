@@ -3,7 +3,7 @@ import datetime
 import resource
 import tomllib
 
-from stet import Kind, Node, Rejected, Scalar
+from stet import Answer, Kind, Node, Rejected, Scalar
 
 # tomllib's memory grows with the square of a dotted key's length, so a 60 KB line can take gigabytes
 # before Stet has anything to check. A document within the limits needs far less than this.
@@ -56,3 +56,17 @@ def parse(source):
 
     # This is outside the handlers, so that the parser's memory has been freed.
     raise Rejected(message)
+
+
+def answer(source):
+    try:
+        return Answer.nodes(flatten(tomllib.loads(source)))
+    except ValueError as error:
+        return Answer.rejected(Rejected(str(error)))
+    except (RecursionError, MemoryError):
+        return Answer.undecided
+
+
+def parse_each(sources):
+    limit_memory()
+    return [answer(source) for source in sources]

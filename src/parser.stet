@@ -7,6 +7,11 @@ pub type Node = scalar(Scalar) | array(Size) | table(List<Text>)
 
 pub data Rejected { message: Text }
 
+// A document is `undecided` if the parser ran out of stack or memory, as it might not have alone.
+pub type Answer = nodes(List<Node>) | rejected(Rejected) | undecided
+
+// Each call has a process of its own, and its own limits on time and memory.
 pub port Parser {
   parse(source: Str) readonly within 30s -> ok(List<Node>) | failed(Rejected)
+  parse_each(sources: [Text]) readonly within 30s -> List<Answer>
 }

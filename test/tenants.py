@@ -19,7 +19,7 @@ Path("prod.toml").write_text("timeout = 5\n")
 for name in TENANTS:
     Path(f"{name}.toml").write_text(f"timeout = {name[1:]}\n")
 
-assert run("check").stdout == "Checked 5001 environments, and found no problems.\n"
+assert run("check").stdout == "Checked 5,001 environments, and found no problems.\n"
 assert "timeout = 4999\n  set by     t4999.toml\n" in run("explain", "t4999").stdout
 assert "change timeout from 4999 to 99\n" in run("suggest", "t4999", "timeout", "99").stdout
 assert run("set", "t7", "timeout", "99").stdout == (
