@@ -164,6 +164,7 @@ pub fn Folder.replace(self, was: Layer, now: Frozen<Layer>, environments: [Envir
   readings = @readings(environments, was)
   path = @path_of(was.file)
   drafts.save(path, now.document.source, draft => {
+    @refuse_link(was.file)
     if owners.is_shut_out(path, draft) {
       reason = "its owner can't be kept, and might no longer be able to read it"
       fail broken(was.file, "wasn't edited, since {reason}")

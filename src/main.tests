@@ -1351,3 +1351,27 @@ test "no command starts a parser for each small file" with scenarios {
     expect Parser.parse.calls.size + Parser.parse_each.calls.size <= 6
   })
 }
+
+test "a file that becomes a symbolic link while its draft is written stays one"
+    with scenarios, Parser = MotdParser {} {
+  with_tool(() => {
+    write_file("c/unlisted.toml", `motd = "old"`)
+    for operation in 1..1000 {
+      io.remove("c/app.toml")
+      write_prod_and_dev()
+      (result, is_written) = sim.pause_at_file_operation(
+        operation,
+        1m,
+        () => run_command("c set prod motd new"),
+        _ => {
+          io.remove("c/app.toml")
+          file_details.make_symlink_below(io.Folder.open_to_edit("c"), "app.toml", "unlisted.toml")
+          io.list("c").any(entry => entry.name.starts_with(".") and entry.stat.size > 0)
+        },
+      )
+
+      expect result.exit_code == 1 and io.stat_no_follow("c/app.toml")?.kind == :link
+      if is_written == true { break }
+    }
+  })
+}
