@@ -963,7 +963,7 @@ test "two runs at once do what they would one after the other" with scenarios {
 const prod_and_dev = "prod = ['app.toml']\ndev = ['app.toml', 'dev.toml']"
 
 // Some tests run the tool hundreds of times, so this stands in for Python. It knows their order
-// files, and `motd = "…"`.
+// files, and `motd = "…"` with only letters in the quotes.
 shared type MotdParser {}
 
 MotdParser is Parser {
@@ -978,7 +978,9 @@ MotdParser is Parser {
     }
 
     if source == "" { return :ok([:table([])]) }
-    if source.strip_prefix(`motd = "`) is some(rest) and rest.strip_suffix(`"`) is some(text) {
+    if source.strip_prefix(`motd = "`) is some(rest)
+        and rest.strip_suffix(`"`) is some(text)
+        and text.bytes.all(byte => byte.is_letter()) {
       return :ok([:table(["motd"]), string_node(text)])
     }
 
