@@ -21,12 +21,12 @@ const max_parsed_bytes = 4 << 20
 const max_batch_cost = (16 << 10) * (16 << 10)
 
 pub type Document {
-  pub readonly source: Text,
+  pub readonly text: Text,
   pub readonly root: Value,
   pub readonly value_count: Size,
 }
   // Whatever Python returned, a document is within all five limits.
-  claim is_within_limits(@root, @source.size)
+  claim is_within_limits(@root, @text.size)
   claim total_bytes(@root, 32) <= 4_194_304
   claim @value_count == total_values(@root, max_depth)
 
@@ -98,43 +98,43 @@ spec fn total_bytes(value: Value, levels: Int) -> Int {
   }
 }
 
-pub fn parse(source: Str) -> Document {
-  claim if succeeds { result.source == source }
+pub fn parse(text: Str) -> Document {
+  claim if succeeds { result.text == text }
 
-  if source.size > max_bytes { fail ParseError.too_many_bytes }
+  if text.size > max_bytes { fail ParseError.too_many_bytes }
 
-  nodes = match Parser.parse(source) {
+  nodes = match Parser.parse(text) {
     :ok(nodes) => nodes
     :failed(rejected) => fail ParseError.not_toml(rejected.message)
     :timed_out => fail ParseError.timed_out
     :canceled | :malformed => fail ParseError.parser_broke
   }
 
-  build_document(source, nodes)
+  build_document(text, nodes)
 }
 
-// Parses the first of `sources`, and as many after it as can share its process. Each ends up as it
+// Parses the first of `texts`, and as many after it as can share its process. Each ends up as it
 // would from `parse`.
-pub fn parse_batch(sources: [Text]) -> List<Parsed> {
-  require not sources.is_empty()
+pub fn parse_batch(texts: [Text]) -> List<Parsed> {
+  require not texts.is_empty()
 
-  claim 0 < result.size <= sources.size and every at, parsed in result {
-    if parsed is :ok(document) { document.source == sources[at] }
+  claim 0 < result.size <= texts.size and every at, parsed in result {
+    if parsed is :ok(document) { document.text == texts[at] }
   }
 
-  batch = sources[..batch_size(sources)]
+  batch = texts[..batch_size(texts)]
   answers = ask_together(batch)
   List.filled_by(batch.size, at => Parsed.ok(settle(batch[at], answers[at])) catch e { :failed(e) })
 }
 
-fn batch_size(sources: [Text]) -> Size {
+fn batch_size(texts: [Text]) -> Size {
   var cost: i128 = 0
-  for at, source in sources {
-    cost += i128(source.size) * source.size
+  for at, text in texts {
+    cost += i128(text.size) * text.size
     if cost > max_batch_cost { return max(at, 1) }
   }
 
-  sources.size
+  texts.size
 }
 
 // If the batch as a whole fails, there's no telling which file is to blame.
@@ -146,30 +146,30 @@ fn ask_together(batch: [Text]) -> List<Answer> {
   List.filled(batch.size, Answer.undecided)
 }
 
-fn settle(source: Str, answer: Answer) -> Document {
+fn settle(text: Str, answer: Answer) -> Document {
   match answer {
-    :nodes(nodes) => build_document(source, nodes)
+    :nodes(nodes) => build_document(text, nodes)
     :rejected(rejected) => fail ParseError.not_toml(rejected.message)
-    :undecided => parse(source)
+    :undecided => parse(text)
   }
 }
 
-fn build_document(source: Str, nodes: [Node]) -> Document {
-  require source.size <= max_bytes
+fn build_document(text: Str, nodes: [Node]) -> Document {
+  require text.size <= max_bytes
 
-  Document { source, root: build_root(nodes), value_count: nodes.size }
+  Document { text, root: build_root(nodes), value_count: nodes.size }
 }
 
 // Says whether the document is sure to stay within the limits on size if this setting is added.
 pub fn Document.has_room_for(self, key: [Text], value: Value) -> Bool {
   claim result
-    == (@source.size + toml.assignment(key, value).size + 13 <= max_bytes
+    == (@text.size + toml.assignment(key, value).size + 13 <= max_bytes
       and @value_count + key.size - 1 + total_values(value, max_depth - key.size) <= max_values)
 
   punctuation = 13  // For spaces, line ends, and a table's brackets or a comma.
   bytes = toml.assignment(key, value).size + punctuation
   new_tables = key.size - 1
-  bytes <= max_bytes - @source.size
+  bytes <= max_bytes - @text.size
     and new_tables + count_values(value, max_depth - key.size) <= max_values - @value_count
 }
 

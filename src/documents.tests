@@ -13,16 +13,16 @@ test "each kind of value comes back in one spelling" {
 }
 
 test "headers, dotted keys and inline tables mean the same" {
-  source = each("[a.b]\nc = 1\nd = 2", "a.b.d = 2\na.b.c = 1", "[a]\nb = \{ c = 1, d = 2 }")
-  expect parse(source).root == parse("a = \{ b = \{ c = 1, d = 2 } }").root
+  text = each("[a.b]\nc = 1\nd = 2", "a.b.d = 2\na.b.c = 1", "[a]\nb = \{ c = 1, d = 2 }")
+  expect parse(text).root == parse("a = \{ b = \{ c = 1, d = 2 } }").root
 }
 
 test "any string can be written, and read back as a name and as a value" (text: Text) {
-  source = "{toml.written_name(text)} = {toml.quoted(text)}"
+  line = "{toml.written_name(text)} = {toml.quoted(text)}"
   if text.size > 1000 {
-    expect parse(source) fails :key_too_long
+    expect parse(line) fails :key_too_long
   } else {
-    expect parse(source).root.at([text]) == :scalar(Scalar { kind: :string, text })
+    expect parse(line).root.at([text]) == :scalar(Scalar { kind: :string, text })
   }
 }
 
@@ -42,7 +42,7 @@ test "the depth is limited" {
 }
 
 test "the size is limited" {
-  expect parse("#".repeat(1_048_576)).source.size == 1_048_576
+  expect parse("#".repeat(1_048_576)).text.size == 1_048_576
   expect parse("#".repeat(1_048_577)) fails :too_many_bytes
   expect parse("a = [{"0,".repeat(99_998)}]").value_count == 100_000
   expect parse("a = [{"0,".repeat(99_999)}]") fails :too_many_values
@@ -112,7 +112,7 @@ test "a real file that's made to grow as it's parsed still loads" {
   floats = "1e15,".repeat(99_842)
   integers = "0x{"f".repeat(3_520)},".repeat(155)
   document = parse("a = [{floats}]\nb = [{integers}]")
-  expect document.value_count == 100_000 and document.source.size > 1_045_000
+  expect document.value_count == 100_000 and document.text.size > 1_045_000
 }
 
 test "a parse that takes too long is refused" {
@@ -120,13 +120,13 @@ test "a parse that takes too long is refused" {
   expect parse("") fails :timed_out
 }
 
-fn parse_alone(source: Str) -> Parsed {
-  Parsed.ok(parse(source)) catch e { :failed(e) }
+fn parse_alone(text: Str) -> Parsed {
+  Parsed.ok(parse(text)) catch e { :failed(e) }
 }
 
-fn parse_in_batches(sources: [Text]) -> List<Parsed> {
+fn parse_in_batches(texts: [Text]) -> List<Parsed> {
   var all = List<Parsed>()
-  while all.size < sources.size { all.append(parse_batch(sources[all.size..])) }
+  while all.size < texts.size { all.append(parse_batch(texts[all.size..])) }
   all
 }
 
@@ -151,16 +151,16 @@ test "a document ends up the same, whichever others are parsed with it" {
     "#".repeat(20_000),
   ]
 
-  alone = samples.map(source => parse_alone(source))
+  alone = samples.map(text => parse_alone(text))
   var rng = random.new(1)
   picks = List.filled_by(300, _ => rng.below(samples.size))
   expect parse_in_batches(picks.map(at => samples[at])) == picks.map(at => alone[at])
 }
 
 test "a document runs out of stack at the same depth in a batch as alone" {
-  sources = List.filled_by(40, at => nested_arrays(470 + at))
-  parsed = parse_in_batches(sources)
-  expect parsed == sources.map(source => parse_alone(source))
+  texts = List.filled_by(40, at => nested_arrays(470 + at))
+  parsed = parse_in_batches(texts)
+  expect parsed == texts.map(text => parse_alone(text))
   expect parsed.first() == :failed(:too_deep)
   expect parsed.last() == :failed(:not_toml("it's nested too deeply"))
 }

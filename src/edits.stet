@@ -43,7 +43,7 @@ spec fn is_within_at(key: [Text], value: Value, levels: Int, key_bytes: Int) -> 
 pub spec fn is_safe(document: Document, proposal: Proposal, line: Str, shape: Shape) -> Bool {
   every after: Value {
     if is_edit(document.root, after, proposal.key, proposal.value) {
-      is_within_limits(after, document.source.size + line.size + 13)
+      is_within_limits(after, document.text.size + line.size + 13)
         and fits(after, shape)
         and identical(setting_at(after, proposal.key), proposal.value)
         and every other: Key {

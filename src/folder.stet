@@ -20,17 +20,17 @@ pub table Role | title: Str {
 }
 
 // `name` is what messages call the file.
-pub data Source { name: Text, path: Path, role: Role }
+pub data Input { name: Text, path: Path, role: Role }
 
 // A file's device and inode, which are the same under all of its names. Once the file is removed
 // or replaced, another may get them, so `is_one_file` has the last word.
 type Identity = (Int, Int)
 
 // Remembers the name under which each file was found.
-type Names = Map<Identity, Source>
+type Names = Map<Identity, Input>
 
 // A file, and the text that it had when it was read.
-data Reading { source: Source, text: Text }
+data Reading { input: Input, text: Text }
 
 pub type Folder {
   path: Path,
@@ -40,15 +40,15 @@ pub type Folder {
   pub readonly order: Order,
 }
 
-pub fn Folder.open(take path: Path, order_file: Source, schema_file: Source) -> Folder {
+pub fn Folder.open(take path: Path, order_file: Input, schema_file: Input) -> Folder {
   var names: Names = Map(), found = Problems()
   listing = read_document(order_file, edit names)
   files = order.read_order(listing.root, edit found) else fail broken_by(order_file.name, found)
   types = read_document(schema_file, edit names)
   shape = schema.read_shape(types.root, edit found) else fail broken_by(schema_file.name, found)
   order_and_schema: List<Reading> = [
-    Reading { source: order_file, text: listing.source },
-    Reading { source: schema_file, text: types.source },
+    Reading { input: order_file, text: listing.text },
+    Reading { input: schema_file, text: types.text },
   ]
 
   Folder { path, names, order_and_schema, shape, order: files }
@@ -103,13 +103,13 @@ pub fn Folder.refuse_other_names(self, files: [Text]) -> List<Text> {
 
   var names: Names = Map(), problems = List<Text>(), warnings = List<Text>()
   for file in all {
-    source = @source_of(file)
+    input = @input_of(file)
     {
-      stat = io.stat(source.path) else continue
+      stat = io.stat(input.path) else continue
       if ours.has(file) {
-        names[identity(stat)] = source
-      } else if names.get(identity(stat)) is some(first) and is_one_file(first.path, source.path) {
-        problems.append(second_name(source, first).problems)
+        names[identity(stat)] = input
+      } else if names.get(identity(stat)) is some(first) and is_one_file(first.path, input.path) {
+        problems.append(second_name(input, first).problems)
       }
     } catch io.Error(e) {
       warnings.push("{file}: can't tell if it's another name for one of these layers: {e.reason}")
@@ -140,7 +140,7 @@ pub fn Folder.refuse_link(self, file: Str) {
 }
 
 spec fn is_confirmed(file: Str, text: Str) -> Bool {
-  any read_text(source, _) returned found { source.name == file and found == text }
+  any read_text(input, _) returned found { input.name == file and found == text }
 }
 
 // Saves a layer's new text in one step, if the order, the schema and the layers of `environments`
@@ -148,13 +148,13 @@ spec fn is_confirmed(file: Str, text: Str) -> Bool {
 pub fn Folder.replace(self, was: Layer, now: Frozen<Layer>, environments: [Environment]) {
   proved require all_share_files(environments)
 
-  claim before io.File.add(_, saved) { saved == now.document.source.bytes }
+  claim before io.File.add(_, saved) { saved == now.document.text.bytes }
   claim before Disk.publish(_, _, _) {
-    is_confirmed(was.file, was.document.source)
-      and every reading in @order_and_schema { is_confirmed(reading.source.name, reading.text) }
+    is_confirmed(was.file, was.document.text)
+      and every reading in @order_and_schema { is_confirmed(reading.input.name, reading.text) }
       and every environment in environments {
         every layer in environment.layers {
-          layer.file == was.file or is_confirmed(layer.file, layer.document.source)
+          layer.file == was.file or is_confirmed(layer.file, layer.document.text)
         }
       }
   }
@@ -163,7 +163,7 @@ pub fn Folder.replace(self, was: Layer, now: Frozen<Layer>, environments: [Envir
 
   readings = @readings(environments, was)
   path = @path_of(was.file)
-  drafts.save(path, now.document.source, draft => {
+  drafts.save(path, now.document.text, draft => {
     @refuse_link(was.file)
     if owners.is_shut_out(path, draft) {
       reason = "its owner can't be kept, and might no longer be able to read it"
@@ -181,7 +181,7 @@ pub fn Folder.replace(self, was: Layer, now: Frozen<Layer>, environments: [Envir
 }
 
 spec fn has_reading(readings: [Reading], file: Str, text: Str) -> Bool {
-  any reading in readings { reading.source.name == file and reading.text == text }
+  any reading in readings { reading.input.name == file and reading.text == text }
 }
 
 // Lists what an edit is based on. Its own file is last, since a change that's missed there is lost.
@@ -189,13 +189,13 @@ fn Folder.readings(self, environments: [Environment], edited: Layer) -> List<Rea
   proved require all_share_files(environments)
 
   claim if succeeds {
-    has_reading(result, edited.file, edited.document.source)
+    has_reading(result, edited.file, edited.document.text)
       and every reading in @order_and_schema {
-        has_reading(result, reading.source.name, reading.text)
+        has_reading(result, reading.input.name, reading.text)
       }
       and every environment in environments {
         every layer in environment.layers {
-          layer.file == edited.file or has_reading(result, layer.file, layer.document.source)
+          layer.file == edited.file or has_reading(result, layer.file, layer.document.text)
         }
       }
   }
@@ -204,13 +204,11 @@ fn Folder.readings(self, environments: [Environment], edited: Layer) -> List<Rea
   by_file = layers_by_file(environments)
   for file, layer in by_file {
     invariant every reading in @order_and_schema {
-      has_reading(readings, reading.source.name, reading.text)
+      has_reading(readings, reading.input.name, reading.text)
     }
 
     invariant every name, done in by_file {
-      _rest.has(name)
-        or name == edited.file
-        or has_reading(readings, done.file, done.document.source)
+      _rest.has(name) or name == edited.file or has_reading(readings, done.file, done.document.text)
     }
 
     if file != edited.file { readings.push(@reading_of(layer.value)) }
@@ -230,13 +228,13 @@ fn layers_by_file(environments: [Environment]) -> Map<Text, Frozen<Layer>> {
 }
 
 fn Folder.reading_of(self, layer: Layer) -> Reading {
-  Reading { source: @source_of(layer.file), text: layer.document.source }
+  Reading { input: @input_of(layer.file), text: layer.document.text }
 }
 
 // Also refuses a file that has gained a second name, though its text may be the same.
 fn refuse_changes(readings: [Reading], edited: Str) {
   claim if succeeds {
-    every reading in readings { is_confirmed(reading.source.name, reading.text) }
+    every reading in readings { is_confirmed(reading.input.name, reading.text) }
   }
 
   var names: Names = Map(), problems = List<Text>()
@@ -248,8 +246,8 @@ fn refuse_changes(readings: [Reading], edited: Str) {
 }
 
 fn refuse_change(reading: Reading, edited: Str, edit names: Names) {
-  file = reading.source.name
-  text: Text? = read_text(reading.source, edit names) catch io.Error(e) {
+  file = reading.input.name
+  text: Text? = read_text(reading.input, edit names) catch io.Error(e) {
     if e.reason is not :missing | :not_file | :too_large | :not_utf8 | :changed {
       fail broken(file, "can't be read: {e.reason}")
     }
@@ -267,8 +265,8 @@ fn Folder.path_of(self, file: Str) -> Path {
   @path.inside(file) else fail broken(file, "isn't a path inside the folder")
 }
 
-fn Folder.source_of(self, file: Str) -> Source {
-  Source { name: file, path: @path_of(file), role: :layer }
+fn Folder.input_of(self, file: Str) -> Input {
+  Input { name: file, path: @path_of(file), role: :layer }
 }
 
 // Every file is read before any is parsed, so that they're seen at nearly the same moment.
@@ -282,7 +280,7 @@ fn Folder.read_layers(self, files: [Text]) -> Map<Text, Frozen<Layer>> {
   var names = copy @names, readable = List<Text>(), texts = List<Text>()
   var problems = Map<Text, List<Text>>()
   for file in files {
-    text = read_source(@source_of(file), edit names) catch e {
+    text = read_input(@input_of(file), edit names) catch e {
       problems[file] = e.problems
       continue
     }
@@ -329,32 +327,32 @@ fn Folder.check_layer(self, file: Str, take parsed: Parsed) -> Layer {
   Layer { file, document }
 }
 
-fn read_document(source: Source, edit names: Names) -> Document {
-  text = read_source(source, edit names)
-  documents.parse(text) catch e { fail broken(source.name, e.message()) }
+fn read_document(input: Input, edit names: Names) -> Document {
+  text = read_input(input, edit names)
+  documents.parse(text) catch e { fail broken(input.name, e.message()) }
 }
 
-fn read_source(source: Source, edit names: Names) -> Text {
-  read_text(source, edit names) catch io.Error(e) {
-    fail broken(source.name, match e.reason {
+fn read_input(input: Input, edit names: Names) -> Text {
+  read_text(input, edit names) catch io.Error(e) {
+    fail broken(input.name, match e.reason {
       :too_large => ParseError.too_many_bytes.message()
       else => "can't be read: {e.reason}"
     })
   }
 }
 
-fn read_text(source: Source, edit names: Names) -> Text {
-  stat = io.stat(source.path) else fail io.error(source.path, :missing)
+fn read_text(input: Input, edit names: Names) -> Text {
+  stat = io.stat(input.path) else fail io.error(input.path, :missing)
 
   // A named pipe would keep the read waiting.
-  if stat.kind != :file { fail io.error(source.path, :not_file) }
+  if stat.kind != :file { fail io.error(input.path, :not_file) }
 
-  if names.get(identity(stat)) is some(first) and is_one_file(source.path, first.path) {
-    fail second_name(source, first)
+  if names.get(identity(stat)) is some(first) and is_one_file(input.path, first.path) {
+    fail second_name(input, first)
   }
 
-  names[identity(stat)] = source
-  io.read_text(source.path, max_bytes: documents.max_bytes)
+  names[identity(stat)] = input
+  io.read_text(input.path, max_bytes: documents.max_bytes)
 }
 
 fn identity(stat: io.Stat) -> Identity { (stat.device, stat.inode) }
@@ -366,13 +364,13 @@ fn is_one_file(one: Path, another: Path) -> Bool {
 }
 
 // If a link gave a file two names, an edit under one would reach the other's environments unseen.
-fn second_name(source: Source, first: Source) -> Broken {
+fn second_name(input: Input, first: Input) -> Broken {
   broken(
-    source.name,
+    input.name,
     if first.role == :layer {
       "is the same file as {first.name}, and a file can have only one name here"
     } else {
-      "is {first.role.title}, so it can't be {source.role.title}"
+      "is {first.role.title}, so it can't be {input.role.title}"
     },
   )
 }

@@ -7,8 +7,8 @@ import ./schema { Shape }
 pub fn environment_of(name: Str, files: [(Str, Str)]) -> Environment {
   Environment {
     name,
-    layers: files.map(((file, source)) => {
-      Frozen.of(Layer { file, document: documents.parse(source) })
+    layers: files.map(((file, text)) => {
+      Frozen.of(Layer { file, document: documents.parse(text) })
     }),
   }
 }
@@ -16,8 +16,8 @@ pub fn environment_of(name: Str, files: [(Str, Str)]) -> Environment {
 // The message has a line for each problem.
 pub data InvalidSchema { message: Text }
 
-pub fn shape_of(source: Str) -> Shape {
+pub fn shape_of(text: Str) -> Shape {
   var found = Problems()
-  schema.read_shape(documents.parse(source).root, edit found)
+  schema.read_shape(documents.parse(text).root, edit found)
     else fail InvalidSchema { message: found.lines().join("\n") }
 }

@@ -55,8 +55,8 @@ type Search {
 // header at or below it is part of an array.
 pub fn find(document: Document, key: [Text]) -> Place {
   var search = Search {
-    scanner: scan.new(document.source, scan.Comments { line: "#" }),
-    lines: LineIndex(document.source),
+    scanner: scan.new(document.text, scan.Comments { line: "#" }),
+    lines: LineIndex(document.text),
     key,
   }
 
@@ -73,10 +73,10 @@ pub fn Header.written(self) -> Text {
 }
 
 // Widens a span to whole lines. Its end goes past the next line end, or to the end of the text.
-pub fn whole_lines(source: Str, span: Span) -> Span {
+pub fn whole_lines(text: Str, span: Span) -> Span {
   Span {
-    start: if source[..span.start].find_last('\n') is some(at) { at + 1 } else { 0 },
-    end: if source[span.end..].find('\n') is some(at) { span.end + at + 1 } else { source.size },
+    start: if text[..span.start].find_last('\n') is some(at) { at + 1 } else { 0 },
+    end: if text[span.end..].find('\n') is some(at) { span.end + at + 1 } else { text.size },
   }
 }
 

@@ -1,5 +1,5 @@
-fn depth_in(source: Str, key: [Text] = ["a", "b", "c"]) -> Size {
-  find(documents.parse(source), key).depth
+fn depth_in(text: Str, key: [Text] = ["a", "b", "c"]) -> Size {
+  find(documents.parse(text), key).depth
 }
 
 test "the deepest header or braces on the way count, wherever they are in the file" {

@@ -6,7 +6,7 @@ import cli
 import io
 import ./advice { Proposal }
 import ./edits
-import ./folder { Broken, Folder, Role, Source, broken, has_all_layers }
+import ./folder { Broken, Folder, Role, Input, broken, has_all_layers }
 import ./layers { Environment, Layer }
 import ./question { BadQuestion, bad_question }
 import ./report
@@ -49,9 +49,9 @@ Options is cli.Cli {
   folder as "FOLDER", order as "--order FILE", schema as "--schema FILE", command as "COMMAND"
 }
 
-fn source(role: Role, chosen: cli.File?, folder: Path, usual_name: Str) -> Source {
-  if chosen is some(file) { return Source { name: file.text(), path: file.path(), role } }
-  Source { name: usual_name, path: "{folder}/{usual_name}", role }
+fn input_for(role: Role, option: cli.File?, folder: Path, usual_name: Str) -> Input {
+  if option is some(file) { return Input { name: file.text(), path: file.path(), role } }
+  Input { name: usual_name, path: "{folder}/{usual_name}", role }
 }
 
 // Returns the environment's position in the order file.
@@ -335,8 +335,8 @@ fn answer(options: Options) -> Text {
   claim if fails { Folder.replace never returned _ }
 
   path = options.folder.path()
-  order_file = source(:order, options.order, path, "order.toml")
-  schema_file = source(:schema, options.schema, path, "schema.toml")
+  order_file = input_for(:order, options.order, path, "order.toml")
+  schema_file = input_for(:schema, options.schema, path, "schema.toml")
   _lock: io.Lock? = if options.command.may_write() {
     folder.lock(path) catch e {
       // Any problem here is told as `suggest` would.

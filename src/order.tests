@@ -3,9 +3,9 @@ import ./documents
 // The message has a line for each problem.
 data InvalidOrder { message: Text }
 
-fn order_of(source: Str) -> Order {
+fn order_of(text: Str) -> Order {
   var found = Problems()
-  read_order(documents.parse(source).root, edit found)
+  read_order(documents.parse(text).root, edit found)
     else fail InvalidOrder { message: found.lines().join("\n") }
 }
 

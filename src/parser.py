@@ -43,10 +43,10 @@ def flatten(document):
     return nodes
 
 
-def parse(source):
+def parse(text):
     limit_memory()
     try:
-        return flatten(tomllib.loads(source))
+        return flatten(tomllib.loads(text))
     except ValueError as error:  # A TOMLDecodeError, or an integer of thousands of digits.
         message = str(error)
     except RecursionError:
@@ -58,15 +58,15 @@ def parse(source):
     raise Rejected(message)
 
 
-def answer(source):
+def answer(text):
     try:
-        return Answer.nodes(flatten(tomllib.loads(source)))
+        return Answer.nodes(flatten(tomllib.loads(text)))
     except ValueError as error:
         return Answer.rejected(Rejected(str(error)))
     except (RecursionError, MemoryError):
         return Answer.undecided
 
 
-def parse_each(sources):
+def parse_each(texts):
     limit_memory()
-    return [answer(source) for source in sources]
+    return [answer(text) for text in texts]

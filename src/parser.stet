@@ -12,6 +12,6 @@ pub type Answer = nodes(List<Node>) | rejected(Rejected) | undecided
 
 // Each call has a process of its own, and its own limits on time and memory.
 pub port Parser {
-  parse(source: Str) readonly within 30s -> ok(List<Node>) | failed(Rejected)
-  parse_each(sources: [Text]) readonly within 30s -> List<Answer>
+  parse(text: Str) readonly within 30s -> ok(List<Node>) | failed(Rejected)
+  parse_each(texts: [Text]) readonly within 30s -> List<Answer>
 }

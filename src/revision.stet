@@ -78,7 +78,7 @@ pub proof fn unset_falls_back(layers: [Frozen<Layer>], edited: Frozen<Layer>, ke
 // `key`, or doesn't set it if that's none.
 pub fn reload(before: Layer, text: Str, key: [Text], value: Value?, shape: Shape) -> Layer {
   claim if succeeds {
-    result.document.source == text
+    result.document.text == text
       and schema.fits(result.document.root, shape)
       and is_revision(before, result, key, value)
   }

@@ -3,7 +3,7 @@ import ./toml { Scalar }
 
 const nine: Value = :scalar(Scalar { kind: :integer, text: "9" })
 
-fn layer_of(file: Str, source: Str) -> Layer { Layer { file, document: documents.parse(source) } }
+fn layer_of(file: Str, text: Str) -> Layer { Layer { file, document: documents.parse(text) } }
 
 // The edit is to a.b.
 fn reloaded(text: Str, value: Value?) -> Layer {

@@ -2,7 +2,7 @@ import ./toml { Scalar }
 
 const nine: Value = :scalar(Scalar { kind: :integer, text: "9" })
 
-fn with_nine(source: Str) -> Rewrite { set(documents.parse(source), ["a", "b"], nine) }
+fn with_nine(text: Str) -> Rewrite { set(documents.parse(text), ["a", "b"], nine) }
 
 fn Rewrite.lines(self) -> List<Text> {
   @removed.map(line => "-{line.number} {line.text}")
@@ -60,7 +60,7 @@ test "only the lines that a value is on are altered, and they're given whole" {
     == ["-2 \u{feff}\u{2028}''', b = [", "-3 ], d = [", "+2 \u{feff}\u{2028}''', b = 9, d = ["]
 }
 
-fn without(source: Str) -> Rewrite { unset(documents.parse(source), ["a", "b"]) }
+fn without(text: Str) -> Rewrite { unset(documents.parse(text), ["a", "b"]) }
 
 test "a setting goes with its whole lines, and an emptied table keeps its header" {
   rewrite = without("[a]\r\n# 2\r\n  b = [ # 3\r\n] # 4\r\n\r\n# 6")

@@ -9,9 +9,9 @@ const sample = """
   port = "integer"
   """
 
-fn mismatches_in(source: Str) -> List<Text> {
+fn mismatches_in(text: Str) -> List<Text> {
   var found = Problems()
-  check(documents.parse(source).root, shape_of(sample), edit found)
+  check(documents.parse(text).root, shape_of(sample), edit found)
   found.lines()
 }
 
