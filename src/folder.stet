@@ -4,30 +4,12 @@ import io
 import system { Disk }
 import ./documents { Document, ParseError, Parsed }
 import ./drafts
+import ./inputs { Input, Names }
 import ./layers { Environment, Layer }
 import ./order { Order }
 import ./owners
-import ./problems { Problems }
+import ./problems { Broken, Problems, broken, broken_by }
 import ./schema { Shape }
-
-// Each problem is a line that starts with its file's name.
-pub data Broken { problems: List<Text> }
-
-pub table Role | title: Str {
-  order        | "the order"
-  schema       | "the schema"
-  layer        | "a layer"
-}
-
-// `name` is what messages call the file.
-pub data Input { name: Text, path: Path, role: Role }
-
-// A file's device and inode, which are the same under all of its names. Once the file is removed
-// or replaced, another may get them, so `is_one_file` has the last word.
-type Identity = (Int, Int)
-
-// Remembers the name under which each file was found.
-type Names = Map<Identity, Input>
 
 // A file, and the text that it had when it was read.
 data Reading { input: Input, text: Text }
@@ -41,7 +23,7 @@ pub type Folder {
 }
 
 pub fn Folder.open(take path: Path, order_file: Input, schema_file: Input) -> Folder {
-  var names: Names = Map(), found = Problems()
+  var names = Names(), found = Problems()
   listing = read_document(order_file, edit names)
   files = order.read_order(listing.root, edit found) else fail broken_by(order_file.name, found)
   types = read_document(schema_file, edit names)
@@ -98,27 +80,11 @@ fn files_in(environments: Order) -> Set<Text> {
 // it reads both. This reads none. Returns a warning for each name that it couldn't follow.
 pub fn Folder.refuse_other_names(self, files: [Text]) -> List<Text> {
   ours = Set.of(files)
-  var all = copy ours
-  all.add_all(files_in(@order))  // Ours come first, so they're known before the others are tried.
-
-  var names: Names = Map(), problems = List<Text>(), warnings = List<Text>()
-  for file in all {
-    input = @input_of(file)
-    {
-      stat = io.stat(input.path) else continue
-      if ours.has(file) {
-        names[identity(stat)] = input
-      } else if names.get(identity(stat)) is some(first) and is_one_file(first.path, input.path) {
-        problems.append(second_name(input, first).problems)
-      }
-    } catch io.Error(e) {
-      warnings.push("{file}: can't tell if it's another name for one of these layers: {e.reason}")
-    }
-  }
-
-  if not problems.is_empty() { fail Broken { problems } }
-
-  warnings
+  others = files_in(@order).filter(file => not ours.has(file))
+  inputs.refuse_second_names(
+    files.map(file => @input_of(file)),
+    others.map(file => @input_of(file)),
+  )
 }
 
 // Waits for other runs that edit this folder. A lock on just one file wouldn't do, since whom an
@@ -237,7 +203,7 @@ fn refuse_changes(readings: [Reading], edited: Str) {
     every reading in readings { is_confirmed(reading.input.name, reading.text) }
   }
 
-  var names: Names = Map(), problems = List<Text>()
+  var names = Names(), problems = List<Text>()
   for reading in readings {
     refuse_change(reading, edited, edit names) catch e { problems.append(e.problems) }
   }
@@ -347,36 +313,6 @@ fn read_text(input: Input, edit names: Names) -> Text {
   // A named pipe would keep the read waiting.
   if stat.kind != :file { fail io.error(input.path, :not_file) }
 
-  if names.get(identity(stat)) is some(first) and is_one_file(input.path, first.path) {
-    fail second_name(input, first)
-  }
-
-  names[identity(stat)] = input
+  names.add(input, stat)
   io.read_text(input.path, max_bytes: documents.max_bytes)
-}
-
-fn identity(stat: io.Stat) -> Identity { (stat.device, stat.inode) }
-
-// Keeps `one` open while it looks at `another`, so that its inode can't be given away meanwhile.
-fn is_one_file(one: Path, another: Path) -> Bool {
-  held = io.open(one) catch io.Error { reason: :missing, .. } { return false }
-  io.stat(another) is some(stat) and stat.is_same_file(held.stat())
-}
-
-// If a link gave a file two names, an edit under one would reach the other's environments unseen.
-fn second_name(input: Input, first: Input) -> Broken {
-  broken(
-    input.name,
-    if first.role == :layer {
-      "is the same file as {first.name}, and a file can have only one name here"
-    } else {
-      "is {first.role.title}, so it can't be {input.role.title}"
-    },
-  )
-}
-
-pub fn broken(file: Str, message: Str) -> Broken { Broken { problems: ["{file}: {message}"] } }
-
-fn broken_by(file: Str, found: Problems) -> Broken {
-  Broken { problems: found.lines().map(line => "{file}: {line}") }
 }

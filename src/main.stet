@@ -6,8 +6,10 @@ import cli
 import io
 import ./advice { Proposal }
 import ./edits
-import ./folder { Broken, Folder, Role, Input, broken, has_all_layers }
+import ./folder { Folder, has_all_layers }
+import ./inputs { Input, Role }
 import ./layers { Environment, Layer }
+import ./problems { Broken, broken }
 import ./question { BadQuestion, bad_question }
 import ./report
 import ./revision

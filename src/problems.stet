@@ -29,3 +29,12 @@ pub fn Problems.lines(self) -> List<Text> {
     more => @first + ["and {more} more problems"]
   }
 }
+
+// A refusal that's caused by the files. Each problem is a line that starts with its file's name.
+pub data Broken { problems: List<Text> }
+
+pub fn broken(file: Str, message: Str) -> Broken { Broken { problems: ["{file}: {message}"] } }
+
+pub fn broken_by(file: Str, found: Problems) -> Broken {
+  Broken { problems: found.lines().map(line => "{file}: {line}") }
+}
