@@ -2,7 +2,7 @@
 // so a file with a problem is never skipped in favor of the layers below it.
 import io
 import system { Disk }
-import ./documents { Document, ParseError, Parsed }
+import ./documents { Document, Parsed }
 import ./drafts
 import ./inputs { Input, Names }
 import ./layers { Environment, Layer }
@@ -10,30 +10,27 @@ import ./order { Order }
 import ./owners
 import ./problems { Broken, Problems, broken, broken_by }
 import ./schema { Shape }
-
-// A file, and the text that it had when it was read.
-data Reading { input: Input, text: Text }
+import ./snapshots { Snapshot, is_confirmed }
 
 pub type Folder {
   path: Path,
   names: Names,
-  order_and_schema: List<Reading>,
+  order_and_schema: List<Snapshot>,
   pub readonly shape: Shape,
   pub readonly order: Order,
 }
 
 pub fn Folder.open(take path: Path, order_file: Input, schema_file: Input) -> Folder {
   var names = Names(), found = Problems()
-  listing = read_document(order_file, edit names)
-  files = order.read_order(listing.root, edit found) else fail broken_by(order_file.name, found)
-  types = read_document(schema_file, edit names)
-  shape = schema.read_shape(types.root, edit found) else fail broken_by(schema_file.name, found)
-  order_and_schema: List<Reading> = [
-    Reading { input: order_file, text: listing.text },
-    Reading { input: schema_file, text: types.text },
-  ]
+  listing = snapshots.of(order_file, edit names)
+  files =
+    order.read_order(parse(listing).root, edit found) else fail broken_by(order_file.name, found)
 
-  Folder { path, names, order_and_schema, shape, order: files }
+  types = snapshots.of(schema_file, edit names)
+  shape =
+    schema.read_shape(parse(types).root, edit found) else fail broken_by(schema_file.name, found)
+
+  Folder { path, names, order_and_schema: [listing, types], shape, order: files }
 }
 
 pub spec fn has_all_layers(environment: Environment, files: [Text], shape: Shape) -> Bool {
@@ -105,10 +102,6 @@ pub fn Folder.refuse_link(self, file: Str) {
   }
 }
 
-spec fn is_confirmed(file: Str, text: Str) -> Bool {
-  any read_text(input, _) returned found { input.name == file and found == text }
-}
-
 // Saves a layer's new text in one step, if the order, the schema and the layers of `environments`
 // all still have the text that was read.
 pub fn Folder.replace(self, was: Layer, now: Frozen<Layer>, environments: [Environment]) {
@@ -117,7 +110,7 @@ pub fn Folder.replace(self, was: Layer, now: Frozen<Layer>, environments: [Envir
   claim before io.File.add(_, saved) { saved == now.document.text.bytes }
   claim before Disk.publish(_, _, _) {
     is_confirmed(was.file, was.document.text)
-      and every reading in @order_and_schema { is_confirmed(reading.input.name, reading.text) }
+      and every snapshot in @order_and_schema { is_confirmed(snapshot.input.name, snapshot.text) }
       and every environment in environments {
         every layer in environment.layers {
           layer.file == was.file or is_confirmed(layer.file, layer.document.text)
@@ -127,7 +120,7 @@ pub fn Folder.replace(self, was: Layer, now: Frozen<Layer>, environments: [Envir
 
   claim if succeeds { Disk.publish returned :done }
 
-  readings = @readings(environments, was)
+  basis = @basis_of_edit(environments, was)
   path = @path_of(was.file)
   drafts.save(path, now.document.text, draft => {
     @refuse_link(was.file)
@@ -136,7 +129,7 @@ pub fn Folder.replace(self, was: Layer, now: Frozen<Layer>, environments: [Envir
       fail broken(was.file, "wasn't edited, since {reason}")
     }
 
-    refuse_changes(readings, was.file)
+    refuse_changes(basis, was.file)
   }) catch io.Error(e) {
     fail broken(was.file, match e.reason {
       :changed => "has changed since it was read, so it wasn't edited"
@@ -146,41 +139,41 @@ pub fn Folder.replace(self, was: Layer, now: Frozen<Layer>, environments: [Envir
   }
 }
 
-spec fn has_reading(readings: [Reading], file: Str, text: Str) -> Bool {
-  any reading in readings { reading.input.name == file and reading.text == text }
+spec fn has_snapshot(basis: [Snapshot], file: Str, text: Str) -> Bool {
+  any snapshot in basis { snapshot.input.name == file and snapshot.text == text }
 }
 
 // Lists what an edit is based on. Its own file is last, since a change that's missed there is lost.
-fn Folder.readings(self, environments: [Environment], edited: Layer) -> List<Reading> {
+fn Folder.basis_of_edit(self, environments: [Environment], edited: Layer) -> List<Snapshot> {
   proved require all_share_files(environments)
 
   claim if succeeds {
-    has_reading(result, edited.file, edited.document.text)
-      and every reading in @order_and_schema {
-        has_reading(result, reading.input.name, reading.text)
+    has_snapshot(result, edited.file, edited.document.text)
+      and every snapshot in @order_and_schema {
+        has_snapshot(result, snapshot.input.name, snapshot.text)
       }
       and every environment in environments {
         every layer in environment.layers {
-          layer.file == edited.file or has_reading(result, layer.file, layer.document.text)
+          layer.file == edited.file or has_snapshot(result, layer.file, layer.document.text)
         }
       }
   }
 
-  var readings = copy @order_and_schema
+  var basis = copy @order_and_schema
   by_file = layers_by_file(environments)
   for file, layer in by_file {
-    invariant every reading in @order_and_schema {
-      has_reading(readings, reading.input.name, reading.text)
+    invariant every snapshot in @order_and_schema {
+      has_snapshot(basis, snapshot.input.name, snapshot.text)
     }
 
     invariant every name, done in by_file {
-      _rest.has(name) or name == edited.file or has_reading(readings, done.file, done.document.text)
+      _rest.has(name) or name == edited.file or has_snapshot(basis, done.file, done.document.text)
     }
 
-    if file != edited.file { readings.push(@reading_of(layer.value)) }
+    if file != edited.file { basis.push(@snapshot_of(layer.value)) }
   }
 
-  readings + [@reading_of(edited)]
+  basis + [@snapshot_of(edited)]
 }
 
 fn layers_by_file(environments: [Environment]) -> Map<Text, Frozen<Layer>> {
@@ -193,38 +186,31 @@ fn layers_by_file(environments: [Environment]) -> Map<Text, Frozen<Layer>> {
   Map.of(environments.flat_map(environment => environment.layers), layer => (layer.file, layer))
 }
 
-fn Folder.reading_of(self, layer: Layer) -> Reading {
-  Reading { input: @input_of(layer.file), text: layer.document.text }
+fn Folder.snapshot_of(self, layer: Layer) -> Snapshot {
+  Snapshot { input: @input_of(layer.file), text: layer.document.text }
 }
 
 // Also refuses a file that has gained a second name, though its text may be the same.
-fn refuse_changes(readings: [Reading], edited: Str) {
+fn refuse_changes(basis: [Snapshot], edited: Str) {
   claim if succeeds {
-    every reading in readings { is_confirmed(reading.input.name, reading.text) }
+    every snapshot in basis { is_confirmed(snapshot.input.name, snapshot.text) }
   }
 
   var names = Names(), problems = List<Text>()
-  for reading in readings {
-    refuse_change(reading, edited, edit names) catch e { problems.append(e.problems) }
+  for snapshot in basis {
+    file = snapshot.input.name
+    is_current = snapshot.is_current(edit names) catch e {
+      problems.append(e.problems)
+      continue
+    }
+
+    if not is_current {
+      subject = if file == edited { "it" } else { edited }
+      problems.push("{file}: has changed since it was read, so {subject} wasn't edited")
+    }
   }
 
   if not problems.is_empty() { fail Broken { problems } }
-}
-
-fn refuse_change(reading: Reading, edited: Str, edit names: Names) {
-  file = reading.input.name
-  text: Text? = read_text(reading.input, edit names) catch io.Error(e) {
-    if e.reason is not :missing | :not_file | :too_large | :not_utf8 | :changed {
-      fail broken(file, "can't be read: {e.reason}")
-    }
-
-    none
-  }
-
-  if text != reading.text {
-    subject = if file == edited { "it" } else { edited }
-    fail broken(file, "has changed since it was read, so {subject} wasn't edited")
-  }
 }
 
 fn Folder.path_of(self, file: Str) -> Path {
@@ -246,7 +232,7 @@ fn Folder.read_layers(self, files: [Text]) -> Map<Text, Frozen<Layer>> {
   var names = copy @names, readable = List<Text>(), texts = List<Text>()
   var problems = Map<Text, List<Text>>()
   for file in files {
-    text = read_input(@input_of(file), edit names) catch e {
+    text = snapshots.of(@input_of(file), edit names).text catch e {
       problems[file] = e.problems
       continue
     }
@@ -293,26 +279,6 @@ fn Folder.check_layer(self, file: Str, take parsed: Parsed) -> Layer {
   Layer { file, document }
 }
 
-fn read_document(input: Input, edit names: Names) -> Document {
-  text = read_input(input, edit names)
-  documents.parse(text) catch e { fail broken(input.name, e.message()) }
-}
-
-fn read_input(input: Input, edit names: Names) -> Text {
-  read_text(input, edit names) catch io.Error(e) {
-    fail broken(input.name, match e.reason {
-      :too_large => ParseError.too_many_bytes.message()
-      else => "can't be read: {e.reason}"
-    })
-  }
-}
-
-fn read_text(input: Input, edit names: Names) -> Text {
-  stat = io.stat(input.path) else fail io.error(input.path, :missing)
-
-  // A named pipe would keep the read waiting.
-  if stat.kind != :file { fail io.error(input.path, :not_file) }
-
-  names.add(input, stat)
-  io.read_text(input.path, max_bytes: documents.max_bytes)
+fn parse(file: Snapshot) -> Document {
+  documents.parse(file.text) catch e { fail broken(file.input.name, e.message()) }
 }
