@@ -14,6 +14,7 @@ import ./question { BadQuestion, bad_question }
 import ./report
 import ./revision
 import ./rewrite
+import ./saving
 import ./schema
 import ./toml { Key, Value }
 
@@ -222,17 +223,17 @@ fn make_edit(
   proved require folder.all_share_files(environments)
 
   // The files that have to be unchanged are those that the edit was judged by.
-  claim before Folder.replace(_, _, _, all) { identical(all, environments) }
+  claim before saving.save(_, _, _, all) { identical(all, environments) }
 
   // What's saved loads, and differs from what was read in just this setting.
-  claim before Folder.replace(_, was, now) {
+  claim before saving.save(_, was, now) {
     identical(was, layer)
       and schema.fits(now.document.root, config.shape)
       and revision.is_revision(was, now.value, key, value)
   }
 
   // The target gets the value, or else what its other layers give.
-  claim before Folder.replace(_, _, now) {
+  claim before saving.save(_, _, now) {
     if value is some(wanted) {
       if advice.will_get(environments[target], layer.file, Proposal { key, value: wanted }) {
         advice.gets_value(revision.layers_after(environments[target].layers, now), Proposal {
@@ -246,7 +247,7 @@ fn make_edit(
   }
 
   // Nobody is surprised: any other environment was named, or keeps its value and its source.
-  claim before Folder.replace(_, _, now) {
+  claim before saving.save(_, _, now) {
     every at, other in environments {
       at == target
         or consent.also.has(other.name)
@@ -254,7 +255,7 @@ fn make_edit(
     }
   }
 
-  config.refuse_link(layer.file)
+  saving.refuse_link(config, layer.file)
   rewritten = if value is some(wanted) {
     rewrite.set(layer.document, key, wanted)
   } else {
@@ -280,7 +281,7 @@ fn make_edit(
   if consent.dry_run { return output }
 
   require_consent(environments, affected.filter(at => at != target), consent.also)
-  config.replace(layer, edited, environments)
+  saving.save(config, layer, edited, environments)
   output
 }
 
@@ -311,36 +312,36 @@ fn Command.may_write(self) -> Bool {
 
 fn answer(options: Options) -> Text {
   // Only a real run of `set` or `unset` writes, to one file, and only once it has had its turn.
-  claim never uses files except [files.read, folder.lock, Folder.replace]
-  claim Folder.replace.calls.size <= 1
-  claim before Folder.replace(_, _, _) {
-    folder.lock returned _ and match options.command {
+  claim never uses files except [files.read, saving.lock, saving.save]
+  claim saving.save.calls.size <= 1
+  claim before saving.save(_, _, _) {
+    saving.lock returned _ and match options.command {
       :set(_, _, _, _, consent) | :unset(_, _, consent) => not consent.dry_run
       else => false
     }
   }
 
   // A run that may write reads no file while it's still to have its turn.
-  claim folder.lock.calls.size <= 1
+  claim saving.lock.calls.size <= 1
   claim before io.read_text(_, _) {
-    if options.command.may_write() { folder.lock returned _ or folder.lock failed _ }
+    if options.command.may_write() { saving.lock returned _ or saving.lock failed _ }
   }
 
   // With --in, no other file is ever edited.
-  claim before Folder.replace(_, was, _) {
+  claim before saving.save(_, was, _) {
     if options.command is :set(_, _, _, choice, _) and choice.file is some(file) {
       was.file == file
     }
   }
 
   // Nothing is refused after the file has been saved.
-  claim if fails { Folder.replace never returned _ }
+  claim if fails { saving.save never returned _ }
 
   path = options.folder.path()
   order_file = input_for(:order, options.order, path, "order.toml")
   schema_file = input_for(:schema, options.schema, path, "schema.toml")
   _lock: io.Lock? = if options.command.may_write() {
-    folder.lock(path) catch e {
+    saving.lock(path) catch e {
       // Any problem here is told as `suggest` would.
       _ = Folder.open(path, order_file, schema_file)
       fail e
