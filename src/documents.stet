@@ -113,9 +113,19 @@ pub fn parse(text: Str) -> Document {
   build_document(text, nodes)
 }
 
-// Parses the first of `texts`, and as many after it as can share its process. Each ends up as it
-// would from `parse`.
-pub fn parse_batch(texts: [Text]) -> List<Parsed> {
+// Gives `handle` each text's position and outcome, in order. Each ends up as it would from `parse`.
+pub fn parse_each(texts: [Str], handle: fn(Size, take Parsed)) {
+  var at: Size = 0
+  while at < texts.size {
+    for parsed in take parse_batch(texts[at..]) {
+      handle(at, parsed)
+      at += 1
+    }
+  }
+}
+
+// Parses the first of `texts`, and as many after it as can share its process.
+fn parse_batch(texts: [Str]) -> List<Parsed> {
   require not texts.is_empty()
 
   claim 0 < result.size <= texts.size and every at, parsed in result {
@@ -127,7 +137,7 @@ pub fn parse_batch(texts: [Text]) -> List<Parsed> {
   List.filled_by(batch.size, at => Parsed.ok(settle(batch[at], answers[at])) catch e { :failed(e) })
 }
 
-fn batch_size(texts: [Text]) -> Size {
+fn batch_size(texts: [Str]) -> Size {
   var cost: i128 = 0
   for at, text in texts {
     cost += i128(text.size) * text.size
@@ -138,7 +148,7 @@ fn batch_size(texts: [Text]) -> Size {
 }
 
 // If the batch as a whole fails, there's no telling which file is to blame.
-fn ask_together(batch: [Text]) -> List<Answer> {
+fn ask_together(batch: [Str]) -> List<Answer> {
   if batch.size > 1 and Parser.parse_each(batch) is :ok(answers) and answers.size == batch.size {
     return answers
   }

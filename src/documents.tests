@@ -126,7 +126,11 @@ fn parse_alone(text: Str) -> Parsed {
 
 fn parse_in_batches(texts: [Text]) -> List<Parsed> {
   var all = List<Parsed>()
-  while all.size < texts.size { all.append(parse_batch(texts[all.size..])) }
+  parse_each(texts.map(text => text[..]), (at, parsed) => {
+    expect at == all.size
+    all.push(parsed)
+  })
+
   all
 }
 

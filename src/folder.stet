@@ -59,7 +59,7 @@ pub fn Folder.load(self, wanted: Order) -> List<Environment> {
   // Environments that share a file see the same contents, so an edit to it means the same in each.
   claim if succeeds { all_share_files(result) }
 
-  loaded = @read_layers(files_in(wanted).keys())
+  loaded = @load_layers(files_in(wanted).keys())
   wanted.map((name, list) => Environment { name, layers: list.map(file => loaded[file]) })
 }
 
@@ -86,38 +86,31 @@ pub fn Folder.input_of(self, file: Str) -> Input {
 }
 
 // Every file is read before any is parsed, so that they're seen at nearly the same moment.
-fn Folder.read_layers(self, files: [Text]) -> Map<Text, Frozen<Layer>> {
+fn Folder.load_layers(self, files: [Text]) -> Map<Text, Frozen<Layer>> {
   claim if succeeds {
     every name, layer in result {
       layer.file == name and schema.fits(layer.document.root, @shape)
     }
   }
 
-  var names = copy @names, readable = List<Text>(), texts = List<Text>()
-  var problems = Map<Text, List<Text>>()
-  for file in files {
-    text = snapshots.of(@input_of(file), edit names).text catch e {
+  var names = copy @names, problems = Map<Text, List<Text>>()
+  readable = files.filter_map(file => {
+    snapshots.of(@input_of(file), edit names) catch e {
       problems[file] = e.problems
-      continue
+      return none
+    }
+  })
+
+  var loaded = Map<Text, Frozen<Layer>>()
+  documents.parse_each(readable.map(snapshot => snapshot.text[..]), (at, parsed) => {
+    file = readable[at].input.name
+    layer = @check_layer(file, parsed) catch e {
+      problems[file] = e.problems
+      return
     }
 
-    readable.push(file)
-    texts.push(text)
-  }
-
-  var loaded = Map<Text, Frozen<Layer>>(), done: Size = 0
-  while done < texts.size {
-    for parsed in take documents.parse_batch(texts[done..]) {
-      file = readable[done]
-      done += 1
-      layer = @check_layer(file, parsed) catch e {
-        problems[file] = e.problems
-        continue
-      }
-
-      loaded[file] = Frozen.of(layer)
-    }
-  }
+    loaded[file] = Frozen.of(layer)
+  })
 
   if not problems.is_empty() {
     fail Broken { problems: files.flat_map(file => problems.get(file) else []) }

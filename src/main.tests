@@ -987,7 +987,7 @@ MotdParser is Parser {
     :failed(parser.Rejected { message: "the test didn't write this" })
   }
 
-  fn parse_each(self, sources: [Text]) -> Parser.parse_each {
+  fn parse_each(self, sources: [Str]) -> Parser.parse_each {
     :ok(sources.map(_ => parser.Answer.undecided))
   }
 }

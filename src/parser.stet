@@ -13,5 +13,5 @@ pub type Answer = nodes(List<Node>) | rejected(Rejected) | undecided
 // Each call has a process of its own, and its own limits on time and memory.
 pub port Parser {
   parse(text: Str) readonly within 30s -> ok(List<Node>) | failed(Rejected)
-  parse_each(texts: [Text]) readonly within 30s -> List<Answer>
+  parse_each(texts: [Str]) readonly within 30s -> List<Answer>
 }
