@@ -7,34 +7,47 @@ import sim
 import tasks
 import ./parser { Node, Parser }
 
-const order_file = """
-  production = ["defaults.toml", "cloud.toml", "production.toml"]
-  staging = ["defaults.toml", "cloud.toml"]
-  dev = ["defaults.toml", "dev.toml"]
-  """
+// What a test's folder holds. Each of `files` is a name and its text.
+data Sample { order: Text, schema: Text, files: List<(Text, Text)> }
 
-const schema_file = """
-  hosts = ["string"]
-  log.level = "string"
-  http.timeout = "integer"
-  http.retry.limit = "integer"
-  http.retry.jitter = "float"
-  """
+// Runs `scene` on a machine where the folder `c` holds the sample, and nothing else.
+fn with_folder(sample: Sample, scene: fn()) {
+  scenarios.run(main, autostart: false, scene: () => {
+    write_folder(sample)
+    scene()
+  })
+}
 
-fn with_tool(scene: fn()) {
-  scenarios.run(
-    main,
-    autostart: false,
-    files: [
-      ("c/order.toml", order_file),
-      ("c/schema.toml", schema_file),
-      ("c/defaults.toml", "hosts = ['a', 'b']\n[http]\ntimeout = 30\nretry.limit = 3\n"),
-      ("c/cloud.toml", "http.timeout = 10\n"),
-      ("c/production.toml", "hosts = ['c']\nhttp = \{ timeout = 5 }\n"),
-      ("c/dev.toml", "log.level = 'debug'\n"),
-    ],
-    scene,
-  )
+fn write_folder(sample: Sample) {
+  write_file("c/order.toml", sample.order)
+  write_file("c/schema.toml", sample.schema)
+  for (file, text) in sample.files { write_file("c/{file}", text) }
+}
+
+const web_service = Sample {
+  order: """
+    production = ["defaults.toml", "cloud.toml", "production.toml"]
+    staging = ["defaults.toml", "cloud.toml"]
+    dev = ["defaults.toml", "dev.toml"]
+    """,
+  schema: """
+    hosts = ["string"]
+    log.level = "string"
+    http.timeout = "integer"
+    http.retry.limit = "integer"
+    http.retry.jitter = "float"
+    """,
+  files: [
+    ("defaults.toml", "hosts = ['a', 'b']\n[http]\ntimeout = 30\nretry.limit = 3\n"),
+    ("cloud.toml", "http.timeout = 10\n"),
+    ("production.toml", "hosts = ['c']\nhttp = \{ timeout = 5 }\n"),
+    ("dev.toml", "log.level = 'debug'\n"),
+  ],
+}
+
+// A folder whose one environment, prod, has these layers, lowest first.
+fn only_prod(schema: Str, take files: List<(Text, Text)>) -> Sample {
+  Sample { order: "prod = [{files.map(((file, _)) => "'{file}'").join(", ")}]", schema, files }
 }
 
 fn answered(text: Str) -> CommandResult { CommandResult { stdout: "{text}\n" } }
@@ -44,13 +57,13 @@ fn refused(exit_code: Int, lines: [Str]) -> CommandResult {
 }
 
 test "check accepts a sound folder" with scenarios {
-  with_tool(() => {
+  with_folder(web_service, () => {
     expect run_command("c check") == answered("Checked 3 environments, and found no problems.")
   })
 }
 
 test "check reports every file's problems, once each" with scenarios {
-  with_tool(() => {
+  with_folder(web_service, () => {
     write_file("c/defaults.toml", "[http]\ntimeout = '30'\ntimout = 30")
     write_file("c/cloud.toml", "[http")
     remove_file("c/production.toml")
@@ -65,8 +78,17 @@ test "check reports every file's problems, once each" with scenarios {
   })
 }
 
+test "a file that the order doesn't list is never read" with scenarios {
+  with_folder(web_service, () => {
+    write_file("c/unlisted.toml", each("?", "unknown = 1"))
+    command = each("check", "explain dev", "suggest dev hosts []", "set dev hosts []")
+    result = run_command("c {command}")
+    expect result.exit_code == 0 and result.stderr == ""
+  })
+}
+
 test "the order and the schema can be kept elsewhere, and their mistakes are named" with scenarios {
-  with_tool(() => {
+  with_folder(web_service, () => {
     write_file("one", "dev = ['dev.toml']")
     write_file("odd", "log = []")
     expect run_command("c --order one check")
@@ -84,7 +106,7 @@ const production_layers =
   "Layers of production, lowest first: defaults.toml, cloud.toml, production.toml"
 
 test "explain shows the winner, and every value that it overrode" with scenarios {
-  with_tool(() => {
+  with_folder(web_service, () => {
     expect run_command("c explain production http.timeout") == answered("""
       {production_layers}
 
@@ -98,7 +120,7 @@ test "explain shows the winner, and every value that it overrode" with scenarios
 }
 
 test "explain shows the rule for arrays" with scenarios {
-  with_tool(() => {
+  with_folder(web_service, () => {
     expect run_command("c explain production hosts") == answered("""
       {production_layers}
 
@@ -112,7 +134,7 @@ test "explain shows the rule for arrays" with scenarios {
 }
 
 test "explain shows all of a table, or of an environment" with scenarios {
-  with_tool(() => {
+  with_folder(web_service, () => {
     write_file("c/defaults.toml", "[http]\ntimeout = 30\nretry.limit = 3")
     expect run_command(each("c explain staging http", "c explain staging")) == answered("""
       Layers of staging, lowest first: defaults.toml, cloud.toml
@@ -130,7 +152,7 @@ test "explain shows all of a table, or of an environment" with scenarios {
 }
 
 test "explain tells an unset key from a mistyped one" with scenarios {
-  with_tool(() => {
+  with_folder(web_service, () => {
     expect run_command("c explain production log.level")
       == answered("{production_layers}\n\nNo layer sets log.level.")
     expect run_command("c explain production log.levle")
@@ -141,7 +163,7 @@ test "explain tells an unset key from a mistyped one" with scenarios {
 }
 
 test "a bad layer stops the answer for its own environments, and no others" with scenarios {
-  with_tool(() => {
+  with_folder(web_service, () => {
     staging = run_command("c explain staging")
     for damage in [
       "http.timeout = ", "http.timeout = '5'", "http.timout = 5", "http = 5", "hosts = 1",
@@ -156,7 +178,7 @@ test "a bad layer stops the answer for its own environments, and no others" with
 }
 
 test "suggest names the edit, and making it gives the value" with scenarios {
-  with_tool(() => {
+  with_folder(web_service, () => {
     expect run_command("c suggest staging http.timeout 20") == answered("""
       To get http.timeout = 20 in staging, edit cloud.toml:
         change http.timeout from 10 to 20
@@ -173,10 +195,10 @@ test "suggest names the edit, and making it gives the value" with scenarios {
 }
 
 test "suggest mentions every environment that's affected" with scenarios {
-  with_tool(() => {
+  with_folder(web_service, () => {
     write_file(
       "c/order.toml",
-      order_file + "\nqa = ['dev.toml', 'cloud.toml']\neu = ['cloud.toml']",
+      web_service.order + "\nqa = ['dev.toml', 'cloud.toml']\neu = ['cloud.toml']",
     )
     expect run_command("c suggest staging log.level debug") == answered("""
       To get log.level = "debug" in staging, edit defaults.toml:
@@ -201,7 +223,7 @@ test "suggest mentions every environment that's affected" with scenarios {
 }
 
 test "a new setting goes in the deepest table that has a header or braces" with scenarios {
-  with_tool(() => {
+  with_folder(web_service, () => {
     expect run_command("c suggest production http.retry.limit -1") == answered("""
       To get http.retry.limit = -1 in production, edit production.toml:
         in the table http, add retry.limit = -1
@@ -224,83 +246,73 @@ const retry_schema = """
   retry.backoff.base = "float"
   """
 
-// Asks for `setting` in an environment whose only layer is `source`, and checks the whole answer.
-fn expect_instruction(source: Str, setting: (Str, Str), instruction: Str) {
+// Asks for `setting` in an environment whose only layer has `text`, and checks the whole answer.
+fn expect_instruction(text: Text, setting: (Str, Str), instruction: Str) {
   (key, value) = setting
-  write_file("c/order.toml", "prod = ['app.toml']")
-  write_file("c/schema.toml", retry_schema)
-  write_file("c/app.toml", source)
-  expect run_command("c suggest prod {key} {value}") == answered("""
-    To get {key} = {value} in prod, edit app.toml:
-      {instruction}
+  with_folder(only_prod(retry_schema, [("app.toml", text)]), () => {
+    expect run_command("c suggest prod {key} {value}") == answered("""
+      To get {key} = {value} in prod, edit app.toml:
+        {instruction}
 
-    No other environment is affected.
-    """)
+      No other environment is affected.
+      """)
+  })
 }
 
 test "a table that's only made by a dotted key isn't named" with scenarios {
-  with_tool(() => {
-    expect_instruction(
-      each("[http]\nretry.limit = 3\n", "http = \{ timeout = 30, retry.limit = 3 }\n"),
-      ("http.retry.timeout", "2"),
-      "in the table http, add retry.timeout = 2",
-    )
-  })
+  expect_instruction(
+    each("[http]\nretry.limit = 3\n", "http = \{ timeout = 30, retry.limit = 3 }\n"),
+    ("http.retry.timeout", "2"),
+    "in the table http, add retry.timeout = 2",
+  )
 }
 
 test "a table that's only implied by a longer header isn't named" with scenarios {
-  with_tool(() => {
-    expect_instruction(
-      "[http.retry]\nlimit = 3\n",
-      ("http.timeout", "5"),
-      "at the top of the file, add http.timeout = 5",
-    )
-    expect_instruction(
-      "[http.retry.backoff]\nbase = 1.5\n\n[http]\ntimeout = 30\n",
-      ("http.retry.limit", "3"),
-      "in the table http, add retry.limit = 3",
-    )
-  })
+  expect_instruction(
+    "[http.retry]\nlimit = 3\n",
+    ("http.timeout", "5"),
+    "at the top of the file, add http.timeout = 5",
+  )
+  expect_instruction(
+    "[http.retry.backoff]\nbase = 1.5\n\n[http]\ntimeout = 30\n",
+    ("http.retry.limit", "3"),
+    "in the table http, add retry.limit = 3",
+  )
 }
 
 test "a table is named for its own braces, or its header in any spelling" with scenarios {
-  with_tool(() => {
-    expect_instruction(
-      "http.retry = \{ limit = 3 }\n",
-      ("http.retry.backoff.base", "1.5"),
-      "in the table http.retry, add backoff.base = 1.5",
-    )
-    expect_instruction(
-      "[ \"http\" . retry ]  # retries\nbackoff.base = 1.5\n",
-      ("http.retry.limit", "3"),
-      "in the table http.retry, add limit = 3",
-    )
-  })
+  expect_instruction(
+    "http.retry = \{ limit = 3 }\n",
+    ("http.retry.backoff.base", "1.5"),
+    "in the table http.retry, add backoff.base = 1.5",
+  )
+  expect_instruction(
+    "[ \"http\" . retry ]  # retries\nbackoff.base = 1.5\n",
+    ("http.retry.limit", "3"),
+    "in the table http.retry, add limit = 3",
+  )
 }
 
 test "text in a comment or a string isn't a header" with scenarios {
-  with_tool(() => {
-    expect_instruction(
-      "# [http]\nmotd = \"\"\"\n[http]\n[http.retry]\n\"\"\"\nhttp.retry.limit = 3\n",
-      ("http.retry.timeout", "2"),
-      "at the top of the file, add http.retry.timeout = 2",
-    )
-  })
+  expect_instruction(
+    "# [http]\nmotd = \"\"\"\n[http]\n[http.retry]\n\"\"\"\nhttp.retry.limit = 3\n",
+    ("http.retry.timeout", "2"),
+    "at the top of the file, add http.retry.timeout = 2",
+  )
 }
 
 test "a lower layer's header isn't named for the file to edit" with scenarios {
-  with_tool(() => {
-    write_file(
-      "c/order.toml",
-      """
-        prod = ["base.toml", "app.toml"]
-        canary = ["base.toml", "app.toml"]
-        dev = ["base.toml"]
-        """,
-    )
-    write_file("c/schema.toml", retry_schema)
-    write_file("c/base.toml", "[http]\ntimeout = 30\n")
-    write_file("c/app.toml", "http.retry.limit = 3\n")
+  sample = Sample {
+    order: """
+      prod = ["base.toml", "app.toml"]
+      canary = ["base.toml", "app.toml"]
+      dev = ["base.toml"]
+      """,
+    schema: retry_schema,
+    files: [("base.toml", "[http]\ntimeout = 30\n"), ("app.toml", "http.retry.limit = 3\n")],
+  }
+
+  with_folder(sample, () => {
     expect run_command("c suggest prod http.timeout 5") == answered("""
       To get http.timeout = 5 in prod, edit app.toml:
         at the top of the file, add http.timeout = 5
@@ -315,7 +327,7 @@ test "a lower layer's header isn't named for the file to edit" with scenarios {
 }
 
 test "suggest shows the rule for arrays" with scenarios {
-  with_tool(() => {
+  with_folder(web_service, () => {
     expect run_command("c suggest dev hosts []").stdout
       .contains("add hosts = []\n  (arrays are replaced whole")
   })
@@ -331,18 +343,14 @@ const servers_schema = """
   servers = [\{ port = "integer" }]
   """
 
-// Writes a folder whose one environment, prod, has these layers.
-fn write_prod(files: [(Str, Str)]) {
-  write_file("c/order.toml", "prod = [{files.map(((file, _)) => "'{file}'").join(", ")}]")
-  write_file("c/schema.toml", servers_schema)
-  for (file, source) in files { write_file("c/{file}", source) }
-}
-
-const base_servers = ("base.toml", "[[servers]]\nport = 1\n")
+const base_servers: (Text, Text) = ("base.toml", "[[servers]]\nport = 1\n")
 
 test "an array's section is removed, and the new array is added" with scenarios {
-  with_tool(() => {
-    write_prod([base_servers, ("app.toml", "[http]\ntimeout = 3\n\n[[servers]]\nport = 2\n")])
+  sample = only_prod(servers_schema, [
+    base_servers,
+    ("app.toml", "[http]\ntimeout = 3\n\n[[servers]]\nport = 2\n"),
+  ])
+  with_folder(sample, () => {
     expect run_command("c suggest prod servers []") == answered("""
       To get servers = [] in prod, edit app.toml:
         remove the section [[servers]] at line 4
@@ -358,24 +366,24 @@ test "an array's section is removed, and the new array is added" with scenarios 
 }
 
 test "the sections inside an array's items are removed too, and no others" with scenarios {
-  with_tool(() => {
-    source = """
-      [[servers]]
-      port = 1
-      [http]
-      timeout = 3
-      [servers.tls]
-      cert = "a.pem"
-      [[servers_old]]
-      port = 7
-      [[servers]]
-      port = 2
-      [[servers.routes]]
-      path = "/"
-      [[http.servers]]
-      port = 8
-      """
-    write_prod([("app.toml", source)])
+  text = """
+    [[servers]]
+    port = 1
+    [http]
+    timeout = 3
+    [servers.tls]
+    cert = "a.pem"
+    [[servers_old]]
+    port = 7
+    [[servers]]
+    port = 2
+    [[servers.routes]]
+    path = "/"
+    [[http.servers]]
+    port = 8
+    """
+  sample = only_prod(servers_schema, [("app.toml", text)])
+  with_folder(sample, () => {
     expect run_command("c suggest prod servers [\{port=9}]") == answered("""
       To get servers = [\{ port = 9 }] in prod, edit app.toml:
         remove the section [[servers]] at line 1
@@ -391,10 +399,10 @@ test "the sections inside an array's items are removed too, and no others" with 
 }
 
 test "a section's header is named in one spelling, and CRLF is one line end" with scenarios {
-  with_tool(() => {
-    source = "# upstreams\r\n\r\n  [[ \"http\" . 'servers' ]]  # first\r\nport = 1\r\n"
-      + "\r\n[http]\r\ntimeout = 3\r\n"
-    write_prod([("app.toml", source)])
+  text = "# upstreams\r\n\r\n  [[ \"http\" . 'servers' ]]  # first\r\nport = 1\r\n"
+    + "\r\n[http]\r\ntimeout = 3\r\n"
+  sample = only_prod(servers_schema, [("app.toml", text)])
+  with_folder(sample, () => {
     expect run_command("c suggest prod http.servers [\{port=1},\{port=2}]") == answered("""
       To get http.servers = [\{ port = 1 }, \{ port = 2 }] in prod, edit app.toml:
         remove the section [[http.servers]] at line 3
@@ -407,11 +415,10 @@ test "a section's header is named in one spelling, and CRLF is one line end" wit
 }
 
 test "text in a comment or a string isn't a section, but its lines count" with scenarios {
-  with_tool(() => {
-    source = "# [[http.servers]]\nmotd = \"\"\"\n[http]\n[[http.servers]]\n\"\"\"\n"
-      + "[http.retry]\nlimit = 3\n[[http.servers]]\nport = 1"
-    write_prod([("app.toml", source)])
-    write_file("c/order.toml", "prod = ['app.toml']\ncanary = ['app.toml']")
+  text = "# [[http.servers]]\nmotd = \"\"\"\n[http]\n[[http.servers]]\n\"\"\"\n"
+    + "[http.retry]\nlimit = 3\n[[http.servers]]\nport = 1"
+  order = "prod = ['app.toml']\ncanary = ['app.toml']"
+  with_folder(Sample { order, schema: servers_schema, files: [("app.toml", text)] }, () => {
     expect run_command("c suggest prod http.servers []") == answered("""
       To get http.servers = [] in prod, edit app.toml:
         remove the section [[http.servers]] at line 8
@@ -425,9 +432,9 @@ test "text in a comment or a string isn't a section, but its lines count" with s
 }
 
 test "an array that's written after an equals sign is changed there" with scenarios {
-  with_tool(() => {
-    source = "servers = [\{ port = 2 }]\n\n[[http.servers]]\nport = 8\n"
-    write_prod([base_servers, ("app.toml", source)])
+  text = "servers = [\{ port = 2 }]\n\n[[http.servers]]\nport = 8\n"
+  sample = only_prod(servers_schema, [base_servers, ("app.toml", text)])
+  with_folder(sample, () => {
     expect run_command("c suggest prod servers []") == answered("""
       To get servers = [] in prod, edit app.toml:
         change servers from [\{ port = 2 }] to []
@@ -442,7 +449,7 @@ test "an array that's written after an equals sign is changed there" with scenar
 }
 
 test "suggest refuses a wrong type, or to guess about a broken environment" with scenarios {
-  with_tool(() => {
+  with_folder(web_service, () => {
     expect run_command("c suggest dev http.timeout true")
       == refused(2, ["http.timeout should be an integer, but is a boolean"])
     remove_file("c/production.toml")
@@ -452,7 +459,7 @@ test "suggest refuses a wrong type, or to guess about a broken environment" with
 }
 
 test "suggest refuses an edit that would make the file too large to read" with scenarios {
-  with_tool(() => {
+  with_folder(web_service, () => {
     write_file("c/dev.toml", "#".repeat(1_048_570))
     expect run_command("c suggest dev http.timeout 1")
       == refused(1, ["dev.toml: is the file to edit, but that may take it over the limits on size"])
@@ -460,7 +467,7 @@ test "suggest refuses an edit that would make the file too large to read" with s
 }
 
 test "suggest doesn't say that a layer would work if it has no room" with scenarios {
-  with_tool(() => {
+  with_folder(web_service, () => {
     write_file("c/defaults.toml", "#".repeat(1_048_570))
     expect run_command("c suggest dev http.timeout 1") == answered("""
       To get http.timeout = 1 in dev, edit dev.toml:
@@ -483,17 +490,16 @@ fn refused_after_100(file: Str, rest: [Str]) -> CommandResult {
 }
 
 test "a file's first 100 problems are printed, and the rest are counted" with scenarios {
-  with_tool(() => {
-    write_prod([("app.toml", unknown_keys(103))])
+  with_folder(only_prod(`motd = "string"`, [("app.toml", unknown_keys(103))]), () => {
     expect run_command("c check")
       == refused_after_100("app.toml", ["app.toml: and 3 more problems"])
   })
 }
 
 test "one file's problems don't hide the next file's" with scenarios {
-  with_tool(() => {
+  files: List<(Text, Text)> = [("base.toml", unknown_keys(101)), ("app.toml", "motd = 1\n")]
+  with_folder(only_prod(`motd = "string"`, files), () => {
     wrong_motd = "app.toml: motd should be a string, but is an integer"
-    write_prod([("base.toml", unknown_keys(101)), ("app.toml", "motd = 1\n")])
     expect run_command("c explain prod motd")
       == refused_after_100("base.toml", ["base.toml: and 1 more problem", wrong_motd])
     write_file("c/base.toml", unknown_keys(100))
@@ -502,7 +508,7 @@ test "one file's problems don't hide the next file's" with scenarios {
 }
 
 test "the schema's and the order's problems don't stop at the first" with scenarios {
-  with_tool(() => {
+  with_folder(web_service, () => {
     write_file("c/schema.toml", "a = []\nb.c = []")
     expect run_command("c check") == refused(1, [
       `schema.toml: a should hold exactly one type, as in ["string"]`,
@@ -524,9 +530,7 @@ fn parse_next_as_motd(text: Str) {
 }
 
 test "too much from the parser is a problem in that file" with scenarios {
-  with_tool(() => {
-    write_prod([("app.toml", `motd = "x"`)])
-
+  with_folder(only_prod(`motd = "string"`, [("app.toml", `motd = "x"`)]), () => {
     // The order is parsed first, then the schema, any typed key and value, and then the layer.
     command = each("check", "explain prod", "suggest prod motd hello")
     Parser.parse.answer_next(:ok([:table(["prod"]), :array(1), string_node("app.toml")]))
@@ -543,7 +547,7 @@ test "too much from the parser is a problem in that file" with scenarios {
 }
 
 test "a reader that goes away ends the tool with 141" with scenarios {
-  with_tool(() => {
+  with_folder(web_service, () => {
     process = start_command("c check")
     process.close_output()
     expect process.wait_for_exit(1m) == 141
@@ -559,21 +563,16 @@ const edits_schema = """
   retry.wait = "float"
   """
 
-fn write_folder(order: Str, files: [(Str, Str)]) {
-  write_file("c/order.toml", order)
-  write_file("c/schema.toml", edits_schema)
-  for (file, source) in files { write_file("c/{file}", source) }
-}
-
-fn write_tuned_prod(timeout: Str) {
-  write_folder(
-    "prod = ['base.toml', 'cloud.toml', 'prod.toml']\nstaging = ['base.toml', 'cloud.toml']",
-    [
+fn tuned(timeout: Str) -> Sample {
+  Sample {
+    order: "prod = ['base.toml', 'cloud.toml', 'prod.toml']\nstaging = ['base.toml', 'cloud.toml']",
+    schema: edits_schema,
+    files: [
       ("base.toml", "[http]\ntimeout = 30\n"),
       ("cloud.toml", "http.timeout = 10\n"),
       ("prod.toml", tuned_prod(timeout)),
     ],
-  )
+  }
 }
 
 fn tuned_prod(timeout: Str) -> Text {
@@ -581,8 +580,7 @@ fn tuned_prod(timeout: Str) -> Text {
 }
 
 test "set changes just the value, and a dry run only says so" with scenarios {
-  with_tool(() => {
-    write_tuned_prod("0x10")
+  with_folder(tuned("0x10"), () => {
     told = """
       prod.toml:
         -3:   "timeout"  =  0x10  # seconds
@@ -601,20 +599,24 @@ test "set changes just the value, and a dry run only says so" with scenarios {
 }
 
 test "set needs consent for each environment whose value or source changes" with scenarios {
-  with_tool(() => {
-    order = """
+  sample = Sample {
+    order: """
       preview = ["base.toml", "cloud.toml"]
       canary = ["slow.toml", "cloud.toml"]
       staging = ["base.toml", "old.toml", "cloud.toml"]
       demo = ["old.toml"]
       qa = ["old.toml"]
-      """
-    write_folder(order, [
+      """,
+    schema: edits_schema,
+    files: [
       ("base.toml", "[http]\ntimeout = 30\n"),
       ("slow.toml", "http.timeout = 20\n"),
       ("old.toml", "http.timeout = 40\n"),
       ("cloud.toml", "# Cloud\n[http]"),
-    ])
+    ],
+  }
+
+  with_folder(sample, () => {
     command = "c set staging http.timeout 20"
     expect run_command(command)
       == refused(2, ["the edit would also change preview, canary, so name each with --also"])
@@ -638,23 +640,23 @@ test "set needs consent for each environment whose value or source changes" with
   })
 }
 
-fn write_shared_braces() {
-  order = """
+const shared_braces = Sample {
+  order: """
     canary = ["base.toml", "app.toml"]
     bare = ["app.toml"]
     prod = ["base.toml", "app.toml"]
     dev = ["base.toml", "app.toml", "dev.toml"]
-    """
-  write_folder(order, [
+    """,
+  schema: edits_schema,
+  files: [
     ("base.toml", "[http.retry]\nlimit = 3\n"),
     ("app.toml", "http = \{ timeout = 5 , retry.limit = 9 }  # tuned\n"),
     ("dev.toml", "http.retry.limit = 0\n"),
-  ])
+  ],
 }
 
 test "set adds an entry in braces" with scenarios {
-  with_tool(() => {
-    write_shared_braces()
+  with_folder(shared_braces, () => {
     expect run_command("c set bare http.retry.wait 0.5 --also prod --also canary --also dev")
       == answered("""
         Edited app.toml:
@@ -668,13 +670,11 @@ test "set adds an entry in braces" with scenarios {
 }
 
 test "set replaces an array's sections" with scenarios {
-  with_tool(() => {
-    source = "[[servers]]\r\n# The old one\r\nport = 2\r\n\r\n# Outgoing calls\r\n[http]\r\n"
-      + "timeout = 3\r\n[servers.tls]\r\non = true\r\n# End\r\n"
-    write_folder("prod = ['base.toml', 'app.toml']", [
-      ("base.toml", "servers = [\{ port = 1 }]\n"),
-      ("app.toml", source),
-    ])
+  text = "[[servers]]\r\n# The old one\r\nport = 2\r\n\r\n# Outgoing calls\r\n[http]\r\n"
+    + "timeout = 3\r\n[servers.tls]\r\non = true\r\n# End\r\n"
+  sample =
+    only_prod(edits_schema, [("base.toml", "servers = [\{ port = 1 }]\n"), ("app.toml", text)])
+  with_folder(sample, () => {
     expect run_command("c set prod servers [\{port=8}]") == answered("""
       Edited app.toml:
         -1: [[servers]]
@@ -694,10 +694,10 @@ test "set replaces an array's sections" with scenarios {
 }
 
 test "set replaces a value of several lines" with scenarios {
-  with_tool(() => {
-    source = "http.timeout = 3\nhosts = [\n  'a',  # first ]\n  \"b]\",\n]  # public\n"
-      + "http.retry.limit = 1\n"
-    write_folder("prod = ['app.toml']", [("app.toml", source)])
+  text = "http.timeout = 3\nhosts = [\n  'a',  # first ]\n  \"b]\",\n]  # public\n"
+    + "http.retry.limit = 1\n"
+  sample = only_prod(edits_schema, [("app.toml", text)])
+  with_folder(sample, () => {
     expect run_command(`c set prod hosts '["c"]'`) == answered("""
       Edited app.toml:
         -2: hosts = [
@@ -719,7 +719,7 @@ fn expect_same_refusal(arguments: Str) {
 }
 
 test "set refuses whatever suggest does" with scenarios {
-  with_tool(() => {
+  with_folder(web_service, () => {
     for arguments in ["qa hosts []", "dev host []", "dev http \{}", "dev hosts 1"] {
       expect_same_refusal(arguments)
     }
@@ -733,23 +733,23 @@ test "set refuses whatever suggest does" with scenarios {
 
 const commented_base = "hosts = [\"localhost\"]\n[http]\ntimeout = 30\nretry.limit = 3  # tries\n"
 
-fn write_three_environments() {
-  order = """
+const three_environments = Sample {
+  order: """
     prod = ["base.toml", "cloud.toml", "env/prod.toml"]
     staging = ["base.toml", "cloud.toml"]
     dev = ["base.toml", "dev.toml"]
-    """
-  write_folder(order, [
+    """,
+  schema: edits_schema,
+  files: [
     ("base.toml", commented_base),
     ("cloud.toml", "http = \{ timeout = 10 }\n"),
     ("env/prod.toml", "# Production\n[http]\n"),
     ("dev.toml", "http.retry.limit = 0\n"),
-  ])
+  ],
 }
 
 test "--in raises a default, with consent" with scenarios {
-  with_tool(() => {
-    write_three_environments()
+  with_folder(three_environments, () => {
     command = "c set prod http.retry.limit 5 --in base.toml"
     expect run_command(command)
       == refused(2, ["the edit would also change staging, so name each with --also"])
@@ -767,8 +767,7 @@ test "--in raises a default, with consent" with scenarios {
 }
 
 test "--in pins a value that a lower layer gives" with scenarios {
-  with_tool(() => {
-    write_three_environments()
+  with_folder(three_environments, () => {
     expect run_command("c set prod http.timeout 10 --in env/prod.toml") == answered("""
       Edited env/prod.toml:
         +3: timeout = 10
@@ -781,8 +780,7 @@ test "--in pins a value that a lower layer gives" with scenarios {
 }
 
 test "--in can be tried in a dry run" with scenarios {
-  with_tool(() => {
-    write_three_environments()
+  with_folder(three_environments, () => {
     expect run_command(`c set prod hosts '["a"]' --in cloud.toml --dry-run`) == answered("""
       Would edit cloud.toml:
         +1: hosts = ["a"]
@@ -796,8 +794,7 @@ test "--in can be tried in a dry run" with scenarios {
 }
 
 test "--in takes only one of the environment's layers, and only for set" with scenarios {
-  with_tool(() => {
-    write_three_environments()
+  with_folder(three_environments, () => {
     for file in ["dev.toml", "./cloud.toml", "c/cloud.toml", "prod.toml", "order.toml", ""] {
       expect run_command("c set prod http.timeout 10 --in '{file}'")
         == refused(2, ["prod has no layer \"{file}\", only base.toml, cloud.toml, env/prod.toml"])
@@ -816,8 +813,7 @@ test "--in takes only one of the environment's layers, and only for set" with sc
 }
 
 test "--in refuses a file that a higher layer overrides with another value" with scenarios {
-  with_tool(() => {
-    write_three_environments()
+  with_folder(three_environments, () => {
     for rest in ["20 --also dev", "20 --dry-run", "30"] {
       expect run_command("c set prod http.timeout {rest} --in base.toml")
         == refused(2, ["base.toml would be overridden, so prod would still get 10 from cloud.toml"])
@@ -828,8 +824,7 @@ test "--in refuses a file that a higher layer overrides with another value" with
 }
 
 test "--in edits a file that a higher layer overrides with the same value" with scenarios {
-  with_tool(() => {
-    write_three_environments()
+  with_folder(three_environments, () => {
     command = "c set prod http.timeout 10 --in base.toml"
     expect run_command(command)
       == refused(2, ["the edit would also change dev, so name each with --also"])
@@ -847,11 +842,8 @@ test "--in edits a file that a higher layer overrides with the same value" with 
 }
 
 test "--in says so if its edit changes no environment" with scenarios {
-  with_tool(() => {
-    write_folder("prod = ['base.toml', 'app.toml']", [
-      ("base.toml", ""),
-      ("app.toml", "hosts = []"),
-    ])
+  sample = only_prod(edits_schema, [("base.toml", ""), ("app.toml", "hosts = []")])
+  with_folder(sample, () => {
     expect run_command("c set prod hosts [] --in base.toml") == answered("""
       Edited base.toml:
         +1: hosts = []
@@ -863,8 +855,8 @@ test "--in says so if its edit changes no environment" with scenarios {
 }
 
 test "--in needs room in its own file, and in no other" with scenarios {
-  with_tool(() => {
-    write_folder("prod = ['base.toml', 'app.toml']", [("base.toml", ""), ("app.toml", "")])
+  sample = only_prod(edits_schema, [("base.toml", ""), ("app.toml", "")])
+  with_folder(sample, () => {
     (full, empty) = each(("base.toml", "app.toml"), ("app.toml", "base.toml"))
     write_file("c/{full}", "#".repeat(1_048_570))
     expect run_command("c set prod http.timeout 1 --in {full}")
@@ -875,8 +867,7 @@ test "--in needs room in its own file, and in no other" with scenarios {
 }
 
 test "unset uncovers each overridden value in turn" with scenarios {
-  with_tool(() => {
-    write_tuned_prod("20")
+  with_folder(tuned("20"), () => {
     expect run_command("c unset prod http.timeout") == answered("""
       Edited prod.toml:
         -3:   "timeout"  =  20  # seconds
@@ -896,10 +887,9 @@ test "unset uncovers each overridden value in turn" with scenarios {
   })
 }
 
-test "a dry run needs no consent, and groups environments by both sources" with scenarios {
-  with_tool(() => {
-    write_shared_braces()
-    source = read_file("c/app.toml")
+test "a dry run needs no consent, and groups environments by both texts" with scenarios {
+  with_folder(shared_braces, () => {
+    text = read_file("c/app.toml")
     expect run_command("c unset prod http.retry.limit --dry-run") == answered("""
       Would edit app.toml:
         -1: http = \{ timeout = 5 , retry.limit = 9 }  # tuned
@@ -909,13 +899,13 @@ test "a dry run needs no consent, and groups environments by both sources" with 
         canary, prod: 9 from app.toml -> 3 from base.toml
         bare: 9 from app.toml -> unset
       """)
-    expect read_file("c/app.toml") == source
+    expect read_file("c/app.toml") == text
   })
 }
 
 test "unset edits a full file, and shows the rule for arrays" with scenarios {
-  with_tool(() => {
-    write_folder("prod = ['app.toml']", [("app.toml", "hosts = []\n".pad_end(1 << 20, '#'))])
+  sample = only_prod(edits_schema, [("app.toml", "hosts = []\n".pad_end(1 << 20, '#'))])
+  with_folder(sample, () => {
     expect run_command("c unset prod hosts") == answered("""
       Edited app.toml:
         -1: hosts = []
@@ -928,7 +918,7 @@ test "unset edits a full file, and shows the rule for arrays" with scenarios {
 }
 
 test "unset refuses a table, an unknown name, or any broken environment" with scenarios {
-  with_tool(() => {
+  with_folder(web_service, () => {
     expect run_command("c unset dev http.retry")
       == refused(2, ["http.retry is a table, so name one of the settings in it"])
     expect run_command("c unset dev log.levle") == refused(2, ["log.levle isn't in the schema"])
@@ -941,18 +931,16 @@ test "unset refuses a table, an unknown name, or any broken environment" with sc
   })
 }
 
-fn write_two_layers() {
-  write_folder("prod = ['base.toml', 'app.toml']\nstaging = ['base.toml']", [
-    ("base.toml", "http.timeout = 30\n"),
-    ("app.toml", "http.timeout = 5\n"),
-  ])
+const two_layers = Sample {
+  order: "prod = ['base.toml', 'app.toml']\nstaging = ['base.toml']",
+  schema: edits_schema,
+  files: [("base.toml", "http.timeout = 30\n"), ("app.toml", "http.timeout = 5\n")],
 }
 
 // The second command edits the same file, or one that the first would uncover.
 test "two runs at once do what they would one after the other" with scenarios {
   set_time_limit(120s)
-  with_tool(() => {
-    write_two_layers()
+  with_folder(two_layers, () => {
     scenarios.check_concurrent(
       "c unset prod http.timeout",
       each("c set prod hosts []", "c set staging http.timeout 7"),
@@ -960,46 +948,45 @@ test "two runs at once do what they would one after the other" with scenarios {
   })
 }
 
-const prod_and_dev = "prod = ['app.toml']\ndev = ['app.toml', 'dev.toml']"
+const prod_and_dev = Sample {
+  order: "prod = ['app.toml']\ndev = ['app.toml', 'dev.toml']",
+  schema: `motd = "string"`,
+  files: [("app.toml", `motd = "old"`), ("dev.toml", `motd = "dev"`)],
+}
 
 // Some tests run the tool hundreds of times, so this stands in for Python. It knows their order
 // files, and `motd = "…"` with only letters in the quotes.
 shared type MotdParser {}
 
 MotdParser is Parser {
-  fn parse(self, source: Str) -> Parser.parse {
-    if source == "prod = ['app.toml']" {
+  fn parse(self, text: Str) -> Parser.parse {
+    if text == "prod = ['app.toml']" {
       return :ok([:table(["prod"]), :array(1), string_node("app.toml")])
     }
 
-    if source == prod_and_dev {
+    if text == prod_and_dev.order {
       app = string_node("app.toml")
       return :ok([:table(["prod", "dev"]), :array(1), app, :array(2), app, string_node("dev.toml")])
     }
 
-    if source == "" { return :ok([:table([])]) }
-    if source.strip_prefix(`motd = "`) is some(rest)
-        and rest.strip_suffix(`"`) is some(text)
-        and text.bytes.all(byte => byte.is_letter()) {
-      return :ok([:table(["motd"]), string_node(text)])
+    if text == "" { return :ok([:table([])]) }
+    if text.strip_prefix(`motd = "`) is some(rest)
+        and rest.strip_suffix(`"`) is some(motd)
+        and motd.bytes.all(byte => byte.is_letter()) {
+      return :ok([:table(["motd"]), string_node(motd)])
     }
 
     :failed(parser.Rejected { message: "the test didn't write this" })
   }
 
-  fn parse_each(self, sources: [Str]) -> Parser.parse_each {
-    :ok(sources.map(_ => parser.Answer.undecided))
+  fn parse_each(self, texts: [Str]) -> Parser.parse_each {
+    :ok(texts.map(_ => parser.Answer.undecided))
   }
 }
 
 test "a kill, a power loss or a failing disk leaves the old text or the new"
     with scenarios, Parser = MotdParser {} {
-  with_tool(() => {
-    write_folder("prod = ['app.toml']", [
-      ("schema.toml", `motd = "string"`),
-      ("app.toml", `motd = "old"`),
-    ])
-
+  with_folder(only_prod(`motd = "string"`, [("app.toml", `motd = "old"`)]), () => {
     // A second run that has nothing to do writes nothing, so it can't make up for a failed sync.
     scenarios.check_all_or_nothing("c set prod motd new", second_run_lasts: false)
     expect run_command("c set prod motd newer").stdout.starts_with("Edited")
@@ -1008,10 +995,10 @@ test "a kill, a power loss or a failing disk leaves the old text or the new"
 
 test "a file that's changed after it was read isn't edited" with scenarios {
   set_time_limit(120s)
-  with_tool(() => {
+  with_folder(two_layers, () => {
     var refusals = 0, losses = 0
     for operation in 1..1000 {
-      write_two_layers()
+      write_folder(two_layers)
       (result, by_hand) = sim.pause_at_file_operation(
         operation,
         1m,
@@ -1038,8 +1025,7 @@ test "a file that's changed after it was read isn't edited" with scenarios {
 }
 
 test "a file that can't be written is named" with scenarios {
-  with_tool(() => {
-    write_two_layers()
+  with_folder(two_layers, () => {
     scenarios.main_host().edit_disk(disk => disk.free_bytes = 0)
     expect run_command("c set prod http.timeout 7")
       == refused(1, ["app.toml: can't be written: the disk is full"])
@@ -1050,11 +1036,10 @@ test "a file that can't be written is named" with scenarios {
   })
 }
 
-fn write_base_and_prod() {
-  write_file("c/order.toml", "prod = ['base.toml', 'prod.toml']\n")
-  write_file("c/schema.toml", "timeout = 'integer'\n")
-  write_file("c/base.toml", "timeout = 30\n")
-  write_file("c/prod.toml", "timeout = 5\n")
+const base_and_prod = Sample {
+  order: "prod = ['base.toml', 'prod.toml']\n",
+  schema: "timeout = 'integer'\n",
+  files: [("base.toml", "timeout = 30\n"), ("prod.toml", "timeout = 5\n")],
 }
 
 const five_to_seven = """
@@ -1067,8 +1052,7 @@ const five_to_seven = """
   """
 
 test "a folder is edited however its path ends" with scenarios {
-  with_tool(() => {
-    write_base_and_prod()
+  with_folder(base_and_prod, () => {
     path = each("c/", "c/.", "./c/.", "c/./")
     expect run_command("{path} set prod timeout 7") == answered(five_to_seven)
     expect read_file("c/prod.toml") == "timeout = 7\n"
@@ -1095,8 +1079,7 @@ fn run_after_waiting(command: Str, change: fn()) -> CommandResult {
 }
 
 test "an environment that's added while a run waits has to be named" with scenarios {
-  with_tool(() => {
-    write_base_and_prod()
+  with_folder(base_and_prod, () => {
     order = "prod = ['base.toml', 'prod.toml']\ncanary = ['base.toml', 'prod.toml']"
     expect run_after_waiting("c set prod timeout 7", () => write_file("c/order.toml", order))
       == refused(2, ["the edit would also change canary, so name each with --also"])
@@ -1105,36 +1088,29 @@ test "an environment that's added while a run waits has to be named" with scenar
 }
 
 test "a key that leaves the schema while a run waits isn't written" with scenarios {
-  with_tool(() => {
-    write_base_and_prod()
-    write_file("c/schema.toml", "timeout = 'integer'\nlimit = 'integer'")
-    expect run_after_waiting("c set prod limit 7", () => write_base_and_prod())
-      == refused(2, ["limit isn't in the schema"])
+  with_folder(Sample { ..base_and_prod, schema: "timeout = 'integer'\nlimit = 'integer'" }, () => {
+    expect run_after_waiting("c set prod limit 7", () => {
+      write_file("c/schema.toml", base_and_prod.schema)
+    }) == refused(2, ["limit isn't in the schema"])
+
     expect read_file("c/prod.toml") == "timeout = 5\n"
   })
 }
 
 test "an edit to a folder that's missing names the order, as any command does" with scenarios {
-  with_tool(() => {
+  with_folder(web_service, () => {
     expect run_command("nowhere set prod timeout 7")
       == refused(1, ["order.toml: can't be read: no such file or folder"])
     expect not io.exists("nowhere")
   })
 }
 
-fn write_prod_and_dev() {
-  write_file("c/order.toml", prod_and_dev)
-  write_file("c/schema.toml", `motd = "string"`)
-  write_file("c/app.toml", `motd = "old"`)
-  write_file("c/dev.toml", `motd = "dev"`)
-}
-
 test "a higher layer that's emptied after it was read stops the edit"
     with scenarios, Parser = MotdParser {} {
-  with_tool(() => {
+  with_folder(prod_and_dev, () => {
     // The layer is emptied later and later, until it's too late for the run to ask for consent.
     for operation in 1..1000 {
-      write_prod_and_dev()
+      write_folder(prod_and_dev)
       (result, _) = sim.pause_at_file_operation(
         operation,
         1m,
@@ -1159,11 +1135,11 @@ test "whichever file breaks or goes during a run, only the instant before the sa
   file = each("order.toml", "schema.toml", "app.toml", "dev.toml")
   new_text: Str? = each(none, "?")
   command = each("c set prod motd new", "c unset prod motd")
-  with_tool(() => {
+  with_folder(prod_and_dev, () => {
     // For each change that's missed, this has how many writes and syncs the run had made by then.
     var missed_at = Set<Int>(), saved_at = Set<Int>()
     for operation in 1..1000 {
-      write_prod_and_dev()
+      write_folder(prod_and_dev)
       start = disk_changes()
       (result, paused) = sim.pause_at_file_operation(
         operation,
@@ -1200,10 +1176,10 @@ test "whichever file breaks or goes during a run, only the instant before the sa
 
 test "a layer that becomes a link during a run stops the edit, though its text is the same"
     with scenarios, Parser = MotdParser {} {
-  with_tool(() => {
+  with_folder(prod_and_dev, () => {
     for operation in 1..1000 {
       remove_file("c/dev.toml")
-      write_prod_and_dev()
+      write_folder(prod_and_dev)
       write_file("c/dev.toml", `motd = "old"`)
       (result, has_draft) = sim.pause_at_file_operation(
         operation,
@@ -1235,8 +1211,7 @@ fn hand_over(path: Path, user: Int, group: Int, mode: Int) {
 }
 
 test "a service's file isn't taken from it, unless anyone may read it" with scenarios {
-  with_tool(() => {
-    write_base_and_prod()
+  with_folder(base_and_prod, () => {
     hand_over("c/prod.toml", service, operators, 0o660)
     for command in ["set prod timeout 7", "unset prod timeout"] {
       expect run_command("c {command}") == refused(1, [
@@ -1270,8 +1245,7 @@ test "whoever could read a file before an edit can read it afterward"
     with scenarios, Parser = MotdParser {} {
   (user, group) = (each(operator, service), each(operators, strangers))
   mode = each(0o400, 0o600, 0o200) | each(0o000, 0o040, 0o060, 0o020) | each(0o0, 0o4, 0o6, 0o2)
-  with_tool(() => {
-    write_prod_and_dev()
+  with_folder(prod_and_dev, () => {
     hand_over("c/app.toml", user, group, mode)
     before = readers("c/app.toml")
     result = run_command("c set prod motd new")
@@ -1286,8 +1260,7 @@ test "whoever could read a file before an edit can read it afterward"
 }
 
 test "the order or the schema in another role is called what it is" with scenarios {
-  with_tool(() => {
-    write_base_and_prod()
+  with_folder(base_and_prod, () => {
     expect run_command("c --schema c/order.toml check")
       == refused(1, ["c/order.toml: is the order, so it can't be the schema"])
     for role in ["schema", "order"] {
@@ -1313,8 +1286,7 @@ test "files that are replaced by copies at any point in a run don't change its a
 
   command =
     each("check", "explain prod", "explain dev", "suggest prod motd new", "set dev motd new")
-  with_tool(() => {
-    write_prod_and_dev()
+  with_folder(prod_and_dev, () => {
     for file in files { write_file("c/{file}", text) }
     expected = run_command("c {command}")
     expect expected.exit_code == 0
@@ -1340,13 +1312,15 @@ test "files that are replaced by copies at any point in a run don't change its a
 }
 
 test "no command starts a parser for each small file" with scenarios {
-  command =
-    each("check", "explain all", "suggest all timeout 7", "set all timeout 7", "unset all timeout")
-  with_tool(() => {
-    write_base_and_prod()
-    files = List.filled_by(100, at => "t{at}.toml")
-    for at, file in files { write_file("c/{file}", "timeout = {at}") }
-    write_file("c/order.toml", "all = ['{files.join("', '")}']")
+  command = each(
+    "check",
+    "explain prod",
+    "suggest prod timeout 7",
+    "set prod timeout 7",
+    "unset prod timeout",
+  )
+  files = List.filled_by(100, at => ("t{at}.toml", "timeout = {at}"))
+  with_folder(only_prod("timeout = 'integer'", files), () => {
     expect run_command("c {command}").exit_code == 0
 
     // That's for the order, the schema, the layers, a typed key and value, and the edited file.
@@ -1356,11 +1330,11 @@ test "no command starts a parser for each small file" with scenarios {
 
 test "a file that becomes a symbolic link while its draft is written stays one"
     with scenarios, Parser = MotdParser {} {
-  with_tool(() => {
+  with_folder(prod_and_dev, () => {
     write_file("c/unlisted.toml", `motd = "old"`)
     for operation in 1..1000 {
       io.remove("c/app.toml")
-      write_prod_and_dev()
+      write_folder(prod_and_dev)
       (result, is_written) = sim.pause_at_file_operation(
         operation,
         1m,
