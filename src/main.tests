@@ -24,6 +24,64 @@ fn write_folder(sample: Sample) {
   for (file, text) in sample.files { write_file("c/{file}", text) }
 }
 
+// Runs the command again and again, each time on a fresh copy of the sample. The first run is
+// paused at its first file operation, the next at its second, and so on. `interrupt` is called
+// during the pause, with how many writes and syncs the run has made. Then `judge` gets the run's
+// result, and what `interrupt` returned. Returns true as soon as `judge` does, or false once a run
+// has no operation left to be paused at.
+fn interrupt_runs<T>(
+  sample: Sample,
+  command: Str,
+  interrupt: concurrent fn(Int) -> T,
+  judge: fn(CommandResult, T) -> Bool,
+) -> Bool {
+  var operation = 1
+  loop {
+    io.remove_tree("c")
+    write_folder(sample)
+    start = disk_changes()
+    (result, paused) = sim.pause_at_file_operation(
+      operation,
+      1m,
+      () => run_command(command),
+      _ => interrupt(disk_changes() - start),
+    )
+
+    seen = paused else return false
+    if judge(result, seen) { return true }
+    operation += 1
+  }
+}
+
+fn disk_changes() -> Int { scenarios.main_host().edit_disk(disk => disk.changes_tried) }
+
+// Interrupts a run at each of its file operations, as `interrupt_runs` does.
+fn interrupt_everywhere<T>(
+  sample: Sample,
+  command: Str,
+  interrupt: concurrent fn(Int) -> T,
+  judge: fn(CommandResult, T),
+) {
+  with_folder(sample, () => {
+    _ = interrupt_runs(sample, command, interrupt, (result, seen) => {
+      judge(result, seen)
+      false
+    })
+  })
+}
+
+// Does the same until `is_far_enough` returns true, which it has to before the operations run out.
+fn interrupt_until<T>(
+  sample: Sample,
+  command: Str,
+  interrupt: concurrent fn(Int) -> T,
+  is_far_enough: fn(CommandResult, T) -> Bool,
+) {
+  with_folder(sample, () => {
+    expect interrupt_runs(sample, command, interrupt, is_far_enough)
+  })
+}
+
 const web_service = Sample {
   order: """
     production = ["defaults.toml", "cloud.toml", "production.toml"]
@@ -887,7 +945,7 @@ test "unset uncovers each overridden value in turn" with scenarios {
   })
 }
 
-test "a dry run needs no consent, and groups environments by both texts" with scenarios {
+test "a dry run needs no consent, and groups environments by both sources" with scenarios {
   with_folder(shared_braces, () => {
     text = read_file("c/app.toml")
     expect run_command("c unset prod http.retry.limit --dry-run") == answered("""
@@ -995,33 +1053,27 @@ test "a kill, a power loss or a failing disk leaves the old text or the new"
 
 test "a file that's changed after it was read isn't edited" with scenarios {
   set_time_limit(120s)
-  with_folder(two_layers, () => {
-    var refusals = 0, losses = 0
-    for operation in 1..1000 {
-      write_folder(two_layers)
-      (result, by_hand) = sim.pause_at_file_operation(
-        operation,
-        1m,
-        () => run_command("c unset prod http.timeout"),
-        _ => write_file("c/app.toml", "hosts = []\nhttp.timeout = 5\n"),
-      )
-
-      if by_hand is none { break }
+  var refusals = 0, losses = 0
+  interrupt_everywhere(
+    two_layers,
+    "c unset prod http.timeout",
+    _ => write_file("c/app.toml", "hosts = []\nhttp.timeout = 5\n"),
+    (result, _) => {
+      text = read_file("c/app.toml")
       if result.exit_code != 0 {
         expect result
           == refused(1, ["app.toml: has changed since it was read, so it wasn't edited"])
-        expect read_file("c/app.toml") == "hosts = []\nhttp.timeout = 5\n"
+        expect text == "hosts = []\nhttp.timeout = 5\n"
         refusals += 1
-      } else if read_file("c/app.toml")
-          is not some("hosts = []\n" | "hosts = []\nhttp.timeout = 5\n") {
+      } else if text is not some("hosts = []\n" | "hosts = []\nhttp.timeout = 5\n") {
         losses += 1
       }
-    }
+    },
+  )
 
-    // The save's last look at the file comes after its sync. A change during the five operations
-    // from there to the rename can't be seen.
-    expect refusals > 0 and losses <= 5
-  })
+  // The save's last look at the file comes after its sync. A change during the five operations
+  // from there to the rename can't be seen.
+  expect refusals > 0 and losses <= 5
 }
 
 test "a file that can't be written is named" with scenarios {
@@ -1107,57 +1159,39 @@ test "an edit to a folder that's missing names the order, as any command does" w
 
 test "a higher layer that's emptied after it was read stops the edit"
     with scenarios, Parser = MotdParser {} {
-  with_folder(prod_and_dev, () => {
-    // The layer is emptied later and later, until it's too late for the run to ask for consent.
-    for operation in 1..1000 {
-      write_folder(prod_and_dev)
-      (result, _) = sim.pause_at_file_operation(
-        operation,
-        1m,
-        () => run_command("c set prod motd new"),
-        _ => write_file("c/dev.toml", ""),
-      )
-
+  // The layer is emptied later and later, until it's too late for the run to ask for consent.
+  interrupt_until(
+    prod_and_dev,
+    "c set prod motd new",
+    _ => write_file("c/dev.toml", ""),
+    (result, _) => {
       expect read_file("c/app.toml") == `motd = "old"`
-      if result.exit_code != 2 {
-        expect result
-          == refused(1, ["dev.toml: has changed since it was read, so app.toml wasn't edited"])
-        break
-      }
-    }
-  })
-}
+      if result.exit_code == 2 { return false }
 
-fn disk_changes() -> Int { scenarios.main_host().edit_disk(disk => disk.changes_tried) }
+      expect result
+        == refused(1, ["dev.toml: has changed since it was read, so app.toml wasn't edited"])
+      true
+    },
+  )
+}
 
 test "whichever file breaks or goes during a run, only the instant before the save is missed"
     with scenarios, Parser = MotdParser {} {
   file = each("order.toml", "schema.toml", "app.toml", "dev.toml")
   new_text: Str? = each(none, "?")
   command = each("c set prod motd new", "c unset prod motd")
-  with_folder(prod_and_dev, () => {
-    // For each change that's missed, this has how many writes and syncs the run had made by then.
-    var missed_at = Set<Int>(), saved_at = Set<Int>()
-    for operation in 1..1000 {
-      write_folder(prod_and_dev)
-      start = disk_changes()
-      (result, paused) = sim.pause_at_file_operation(
-        operation,
-        1m,
-        () => run_command(command),
-        _ => {
-          progress = (disk_changes() - start, read_file("c/app.toml") != `motd = "old"`)
-          if new_text is some(text) {
-            write_file("c/{file}", text)
-          } else {
-            remove_file("c/{file}")
-          }
 
-          progress
-        },
-      )
-
-      (changes, was_saved) = paused else break
+  // For each change that's missed, this has how many writes and syncs the run had made by then.
+  var missed_at = Set<Int>(), saved_at = Set<Int>()
+  interrupt_everywhere(
+    prod_and_dev,
+    command,
+    changes => {
+      progress = (changes, read_file("c/app.toml") != `motd = "old"`)
+      if new_text is some(text) { write_file("c/{file}", text) } else { remove_file("c/{file}") }
+      progress
+    },
+    (result, (changes, was_saved)) => {
       if was_saved {
         saved_at.add(changes)
       } else if result.exit_code == 0 {
@@ -1166,36 +1200,29 @@ test "whichever file breaks or goes during a run, only the instant before the sa
         expect result.exit_code == 1 and result.stderr.starts_with("whoset: {file}: ")
         expect read_file("c/app.toml") == if file == "app.toml" { new_text } else { `motd = "old"` }
       }
-    }
+    },
+  )
 
-    // The new text was on the disk, and all that was left to do was to give it the file's name.
-    renamed_at = saved_at.keys().min() else panic("the run pauses after its save too")
-    expect missed_at.keys() == [renamed_at - 1]
-  })
+  // The new text was on the disk, and all that was left to do was to give it the file's name.
+  renamed_at = saved_at.keys().min() else panic("the run pauses after its save too")
+  expect missed_at.keys() == [renamed_at - 1]
 }
 
 test "a layer that becomes a link during a run stops the edit, though its text is the same"
     with scenarios, Parser = MotdParser {} {
-  with_folder(prod_and_dev, () => {
-    for operation in 1..1000 {
-      remove_file("c/dev.toml")
-      write_folder(prod_and_dev)
-      write_file("c/dev.toml", `motd = "old"`)
-      (result, has_draft) = sim.pause_at_file_operation(
-        operation,
-        1m,
-        () => run_command("c set prod motd new"),
-        _ => {
-          io.remove("c/dev.toml")
-          file_details.make_hard_link("c/app.toml", "c/dev.toml")
-          io.list_names("c").any(name => name.starts_with("."))
-        },
-      )
-
+  interrupt_until(
+    Sample { ..prod_and_dev, files: [("app.toml", `motd = "old"`), ("dev.toml", `motd = "old"`)] },
+    "c set prod motd new",
+    _ => {
+      io.remove("c/dev.toml")
+      file_details.make_hard_link("c/app.toml", "c/dev.toml")
+      io.list_names("c").any(name => name.starts_with("."))
+    },
+    (result, has_draft) => {
       expect result.exit_code == 1 and result.stderr.contains("is the same file as")
-      if has_draft == true { break }
-    }
-  })
+      has_draft
+    },
+  )
 }
 
 const service = 1234
@@ -1286,29 +1313,23 @@ test "files that are replaced by copies at any point in a run don't change its a
 
   command =
     each("check", "explain prod", "explain dev", "suggest prod motd new", "set dev motd new")
-  with_folder(prod_and_dev, () => {
-    for file in files { write_file("c/{file}", text) }
-    expected = run_command("c {command}")
-    expect expected.exit_code == 0
-    for operation in 1..1000 {
-      write_file("c/dev.toml", text)
-      (result, paused) = sim.pause_at_file_operation(
-        operation,
-        1m,
-        () => run_command("c {command}"),
-        _ => {
-          // One file's inode goes to the other, as when the disk uses it again.
-          if read_file("c/dev.toml") == text {
-            io.rename("c/{one}", "c/{another}")
-            write_file("c/{one}", text)
-          }
-        },
-      )
+  sample = Sample { ..prod_and_dev, schema: text, files: [("app.toml", text), ("dev.toml", text)] }
+  var expected = CommandResult {}
+  with_folder(sample, () => expected = run_command("c {command}"))
+  expect expected.exit_code == 0
 
-      if paused is none { break }
-      expect result == expected
-    }
-  })
+  interrupt_everywhere(
+    sample,
+    "c {command}",
+    _ => {
+      // One file's inode goes to the other, as when the disk uses it again.
+      if read_file("c/dev.toml") == text {
+        io.rename("c/{one}", "c/{another}")
+        write_file("c/{one}", text)
+      }
+    },
+    (result, _) => { expect result == expected },
+  )
 }
 
 test "no command starts a parser for each small file" with scenarios {
@@ -1330,24 +1351,17 @@ test "no command starts a parser for each small file" with scenarios {
 
 test "a file that becomes a symbolic link while its draft is written stays one"
     with scenarios, Parser = MotdParser {} {
-  with_folder(prod_and_dev, () => {
-    write_file("c/unlisted.toml", `motd = "old"`)
-    for operation in 1..1000 {
+  interrupt_until(
+    Sample { ..prod_and_dev, files: prod_and_dev.files + [("unlisted.toml", `motd = "old"`)] },
+    "c set prod motd new",
+    _ => {
       io.remove("c/app.toml")
-      write_folder(prod_and_dev)
-      (result, is_written) = sim.pause_at_file_operation(
-        operation,
-        1m,
-        () => run_command("c set prod motd new"),
-        _ => {
-          io.remove("c/app.toml")
-          file_details.make_symlink_below(io.Folder.open_to_edit("c"), "app.toml", "unlisted.toml")
-          io.list("c").any(entry => entry.name.starts_with(".") and entry.stat.size > 0)
-        },
-      )
-
+      file_details.make_symlink_below(io.Folder.open_to_edit("c"), "app.toml", "unlisted.toml")
+      io.list("c").any(entry => entry.name.starts_with(".") and entry.stat.size > 0)
+    },
+    (result, is_written) => {
       expect result.exit_code == 1 and io.stat_no_follow("c/app.toml")?.kind == :link
-      if is_written == true { break }
-    }
-  })
+      is_written
+    },
+  )
 }
