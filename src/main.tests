@@ -1,17 +1,20 @@
-// These tests run the real main, and the real tomllib, on a simulated machine.
+// These helpers run the real main, and the real tomllib, on a simulated machine. The tests that use
+// them are in end_to_end/, by subject.
 import file_details
+import sim
+import tasks
 import server/scenarios {
   CommandResult, read_file, remove_file, run_command, start_command, write_file,
 }
-import sim
-import tasks
-import ./parser { Node, Parser }
-
-// What a test's folder holds. Each of `files` is a name and its text.
-data Sample { order: Text, schema: Text, files: List<(Text, Text)> }
+import ./parser { Parser }
+import ./end_to_end/motd_parser { MotdParser, prod_and_dev }
+import ./end_to_end/samples {
+  Sample, base_and_prod, edits_schema, five_to_seven, only_prod, shared_braces, tuned, tuned_prod,
+  two_layers, web_service,
+}
 
 // Runs `scene` on a machine where the folder `c` holds the sample, and nothing else.
-fn with_folder(sample: Sample, scene: fn()) {
+pub fn with_folder(sample: Sample, scene: fn()) {
   scenarios.run(main, autostart: false, scene: () => {
     write_folder(sample)
     scene()
@@ -56,7 +59,7 @@ fn interrupt_runs<T>(
 fn disk_changes() -> Int { scenarios.main_host().edit_disk(disk => disk.changes_tried) }
 
 // Interrupts a run at each of its file operations, as `interrupt_runs` does.
-fn interrupt_everywhere<T>(
+pub fn interrupt_everywhere<T>(
   sample: Sample,
   command: Str,
   interrupt: concurrent fn(Int) -> T,
@@ -71,7 +74,7 @@ fn interrupt_everywhere<T>(
 }
 
 // Does the same until `is_far_enough` returns true, which it has to before the operations run out.
-fn interrupt_until<T>(
+pub fn interrupt_until<T>(
   sample: Sample,
   command: Str,
   interrupt: concurrent fn(Int) -> T,
@@ -82,157 +85,10 @@ fn interrupt_until<T>(
   })
 }
 
-const web_service = Sample {
-  order: """
-    production = ["defaults.toml", "cloud.toml", "production.toml"]
-    staging = ["defaults.toml", "cloud.toml"]
-    dev = ["defaults.toml", "dev.toml"]
-    """,
-  schema: """
-    hosts = ["string"]
-    log.level = "string"
-    http.timeout = "integer"
-    http.retry.limit = "integer"
-    http.retry.jitter = "float"
-    """,
-  files: [
-    ("defaults.toml", "hosts = ['a', 'b']\n[http]\ntimeout = 30\nretry.limit = 3\n"),
-    ("cloud.toml", "http.timeout = 10\n"),
-    ("production.toml", "hosts = ['c']\nhttp = \{ timeout = 5 }\n"),
-    ("dev.toml", "log.level = 'debug'\n"),
-  ],
-}
+pub fn answered(text: Str) -> CommandResult { CommandResult { stdout: "{text}\n" } }
 
-// A folder whose one environment, prod, has these layers, lowest first.
-fn only_prod(schema: Str, take files: List<(Text, Text)>) -> Sample {
-  Sample { order: "prod = [{files.map(((file, _)) => "'{file}'").join(", ")}]", schema, files }
-}
-
-fn answered(text: Str) -> CommandResult { CommandResult { stdout: "{text}\n" } }
-
-fn refused(exit_code: Int, lines: [Str]) -> CommandResult {
+pub fn refused(exit_code: Int, lines: [Str]) -> CommandResult {
   CommandResult { exit_code, stderr: lines.map(line => "whoset: {line}\n").join("") }
-}
-
-test "check accepts a sound folder" with scenarios {
-  with_folder(web_service, () => {
-    expect run_command("c check") == answered("Checked 3 environments, and found no problems.")
-  })
-}
-
-test "check reports every file's problems, once each" with scenarios {
-  with_folder(web_service, () => {
-    write_file("c/defaults.toml", "[http]\ntimeout = '30'\ntimout = 30")
-    write_file("c/cloud.toml", "[http")
-    remove_file("c/production.toml")
-    write_file("c/dev.toml", [0xff])
-    expect run_command("c check") == refused(1, [
-      "defaults.toml: http.timeout should be an integer, but is a string",
-      "defaults.toml: http.timout isn't in the schema",
-      "cloud.toml: can't be parsed as TOML: Expected ']' at the end of a table declaration (at end of document)",
-      "production.toml: can't be read: no such file or folder",
-      "dev.toml: can't be read: it isn't UTF-8 text",
-    ])
-  })
-}
-
-test "a file that the order doesn't list is never read" with scenarios {
-  with_folder(web_service, () => {
-    write_file("c/unlisted.toml", each("?", "unknown = 1"))
-    command = each("check", "explain dev", "suggest dev hosts []", "set dev hosts []")
-    result = run_command("c {command}")
-    expect result.exit_code == 0 and result.stderr == ""
-  })
-}
-
-test "the order and the schema can be kept elsewhere, and their mistakes are named" with scenarios {
-  with_folder(web_service, () => {
-    write_file("one", "dev = ['dev.toml']")
-    write_file("odd", "log = []")
-    expect run_command("c --order one check")
-      == answered("Checked 1 environment, and found no problems.")
-    expect run_command("c --order odd check")
-      == refused(1, ["odd: log should be an array of one or more file names"])
-    expect run_command("c --schema odd check")
-      == refused(1, [`odd: log should hold exactly one type, as in ["string"]`])
-    expect run_command("nowhere check")
-      == refused(1, ["order.toml: can't be read: no such file or folder"])
-  })
-}
-
-const production_layers =
-  "Layers of production, lowest first: defaults.toml, cloud.toml, production.toml"
-
-test "explain shows the winner, and every value that it overrode" with scenarios {
-  with_folder(web_service, () => {
-    expect run_command("c explain production http.timeout") == answered("""
-      {production_layers}
-
-      http.timeout = 5
-        set by     production.toml
-        overrides  10 from cloud.toml
-        overrides  30 from defaults.toml
-        to change  edit production.toml, which no other environment uses
-      """)
-  })
-}
-
-test "explain shows the rule for arrays" with scenarios {
-  with_folder(web_service, () => {
-    expect run_command("c explain production hosts") == answered("""
-      {production_layers}
-
-      hosts = ["c"]
-        set by     production.toml
-        overrides  ["a", "b"] from defaults.toml
-        rule       arrays are replaced whole, so no items come from lower layers
-        to change  edit production.toml, which no other environment uses
-      """)
-  })
-}
-
-test "explain shows all of a table, or of an environment" with scenarios {
-  with_folder(web_service, () => {
-    write_file("c/defaults.toml", "[http]\ntimeout = 30\nretry.limit = 3")
-    expect run_command(each("c explain staging http", "c explain staging")) == answered("""
-      Layers of staging, lowest first: defaults.toml, cloud.toml
-
-      http.retry.limit = 3
-        set by     defaults.toml
-        to change  edit defaults.toml, which is shared with 2 other environments
-
-      http.timeout = 10
-        set by     cloud.toml
-        overrides  30 from defaults.toml
-        to change  edit cloud.toml, which is shared with 1 other environment
-      """)
-  })
-}
-
-test "explain tells an unset key from a mistyped one" with scenarios {
-  with_folder(web_service, () => {
-    expect run_command("c explain production log.level")
-      == answered("{production_layers}\n\nNo layer sets log.level.")
-    expect run_command("c explain production log.levle")
-      == refused(2, ["log.levle isn't in the schema"])
-    expect run_command("c explain prod")
-      == refused(2, ["there's no environment named prod, only production, staging, dev"])
-  })
-}
-
-test "a bad layer stops the answer for its own environments, and no others" with scenarios {
-  with_folder(web_service, () => {
-    staging = run_command("c explain staging")
-    for damage in [
-      "http.timeout = ", "http.timeout = '5'", "http.timout = 5", "http = 5", "hosts = 1",
-    ] {
-      write_file("c/production.toml", damage)
-      result = run_command("c explain production http.timeout")
-      expect result.exit_code == 1 and result.stdout == ""
-      expect result.stderr.starts_with("whoset: production.toml: ")
-      expect run_command("c explain staging") == staging
-    }
-  })
 }
 
 test "suggest names the edit, and making it gives the value" with scenarios {
@@ -539,104 +395,6 @@ test "suggest doesn't say that a layer would work if it has no room" with scenar
   })
 }
 
-fn unknown_keys(count: Size) -> Text { List.filled_by(count, at => "k{at + 1} = 1\n").join("") }
-
-// A refusal that begins with the first 100 of the file's unknown keys.
-fn refused_after_100(file: Str, rest: [Str]) -> CommandResult {
-  first = List.filled_by(100, at => "whoset: {file}: k{at + 1} isn't in the schema\n")
-  CommandResult { exit_code: 1, stderr: first.join("") + refused(1, rest).stderr }
-}
-
-test "a file's first 100 problems are printed, and the rest are counted" with scenarios {
-  with_folder(only_prod(`motd = "string"`, [("app.toml", unknown_keys(103))]), () => {
-    expect run_command("c check")
-      == refused_after_100("app.toml", ["app.toml: and 3 more problems"])
-  })
-}
-
-test "one file's problems don't hide the next file's" with scenarios {
-  files: List<(Text, Text)> = [("base.toml", unknown_keys(101)), ("app.toml", "motd = 1\n")]
-  with_folder(only_prod(`motd = "string"`, files), () => {
-    wrong_motd = "app.toml: motd should be a string, but is an integer"
-    expect run_command("c explain prod motd")
-      == refused_after_100("base.toml", ["base.toml: and 1 more problem", wrong_motd])
-    write_file("c/base.toml", unknown_keys(100))
-    expect run_command("c suggest prod motd hello") == refused_after_100("base.toml", [wrong_motd])
-  })
-}
-
-test "the schema's and the order's problems don't stop at the first" with scenarios {
-  with_folder(web_service, () => {
-    write_file("c/schema.toml", "a = []\nb.c = []")
-    expect run_command("c check") == refused(1, [
-      `schema.toml: a should hold exactly one type, as in ["string"]`,
-      `schema.toml: b.c should hold exactly one type, as in ["string"]`,
-    ])
-    write_file("c/order.toml", "prod = ['../a', 'b', 'b']\ndev = []")
-    expect run_command("c check") == refused(1, [
-      `order.toml: prod lists "../a", which isn't a plain path inside the folder`,
-      "order.toml: prod lists b twice",
-      "order.toml: dev should be an array of one or more file names",
-    ])
-  })
-}
-
-fn string_node(text: Str) -> Node { :scalar(toml.Scalar { kind: :string, text }) }
-
-fn parse_next_as_motd(text: Str) {
-  Parser.parse.answer_next(:ok([:table(["motd"]), string_node(text)]))
-}
-
-test "too much from the parser is a problem in that file" with scenarios {
-  with_folder(only_prod(`motd = "string"`, [("app.toml", `motd = "x"`)]), () => {
-    // The order is parsed first, then the schema, any typed key and value, and then the layer.
-    command = each("check", "explain prod", "suggest prod motd hello")
-    Parser.parse.answer_next(:ok([:table(["prod"]), :array(1), string_node("app.toml")]))
-    parse_next_as_motd("string")
-    if command.starts_with("suggest") {
-      parse_next_as_motd("xxxx")  // This is the marker that follows a typed key.
-      parse_next_as_motd("hello")
-    }
-
-    parse_next_as_motd("x".repeat(5_000_000))
-    expect run_command("c {command}")
-      == refused(1, ["app.toml: has more than 4,194,304 bytes of names and values"])
-  })
-}
-
-test "a reader that goes away ends the tool with 141" with scenarios {
-  with_folder(web_service, () => {
-    process = start_command("c check")
-    process.close_output()
-    expect process.wait_for_exit(1m) == 141
-  })
-}
-
-const edits_schema = """
-  hosts = ["string"]
-  servers = [\{ port = "integer", tls.on = "boolean" }]
-  [http]
-  timeout = "integer"
-  retry.limit = "integer"
-  retry.wait = "float"
-  """
-
-fn tuned(timeout: Str) -> Sample {
-  Sample {
-    order: "prod = ['base.toml', 'cloud.toml', 'prod.toml']\nstaging = ['base.toml', 'cloud.toml']",
-    schema: edits_schema,
-    files: [
-      ("base.toml", "[http]\ntimeout = 30\n"),
-      ("cloud.toml", "http.timeout = 10\n"),
-      ("prod.toml", tuned_prod(timeout)),
-    ],
-  }
-}
-
-fn tuned_prod(timeout: Str) -> Text {
-  "# Was: timeout = 0x10\n[http]\n  \"timeout\"  =  {timeout}  # seconds\nretry.limit = 16\n"
-}
-
 test "set changes just the value, and a dry run only says so" with scenarios {
   with_folder(tuned("0x10"), () => {
     told = """
@@ -696,21 +454,6 @@ test "set needs consent for each environment whose value or source changes" with
     expect read_file("c/cloud.toml") == "# Cloud\n[http]\ntimeout = 20\n"
     expect run_command("{command} --also q").exit_code == 2
   })
-}
-
-const shared_braces = Sample {
-  order: """
-    canary = ["base.toml", "app.toml"]
-    bare = ["app.toml"]
-    prod = ["base.toml", "app.toml"]
-    dev = ["base.toml", "app.toml", "dev.toml"]
-    """,
-  schema: edits_schema,
-  files: [
-    ("base.toml", "[http.retry]\nlimit = 3\n"),
-    ("app.toml", "http = \{ timeout = 5 , retry.limit = 9 }  # tuned\n"),
-    ("dev.toml", "http.retry.limit = 0\n"),
-  ],
 }
 
 test "set adds an entry in braces" with scenarios {
@@ -989,12 +732,6 @@ test "unset refuses a table, an unknown name, or any broken environment" with sc
   })
 }
 
-const two_layers = Sample {
-  order: "prod = ['base.toml', 'app.toml']\nstaging = ['base.toml']",
-  schema: edits_schema,
-  files: [("base.toml", "http.timeout = 30\n"), ("app.toml", "http.timeout = 5\n")],
-}
-
 // The second command edits the same file, or one that the first would uncover.
 test "two runs at once do what they would one after the other" with scenarios {
   set_time_limit(120s)
@@ -1006,44 +743,8 @@ test "two runs at once do what they would one after the other" with scenarios {
   })
 }
 
-const prod_and_dev = Sample {
-  order: "prod = ['app.toml']\ndev = ['app.toml', 'dev.toml']",
-  schema: `motd = "string"`,
-  files: [("app.toml", `motd = "old"`), ("dev.toml", `motd = "dev"`)],
-}
-
-// Some tests run the tool hundreds of times, so this stands in for Python. It knows their order
-// files, and `motd = "…"` with only letters in the quotes.
-shared type MotdParser {}
-
-MotdParser is Parser {
-  fn parse(self, text: Str) -> Parser.parse {
-    if text == "prod = ['app.toml']" {
-      return :ok([:table(["prod"]), :array(1), string_node("app.toml")])
-    }
-
-    if text == prod_and_dev.order {
-      app = string_node("app.toml")
-      return :ok([:table(["prod", "dev"]), :array(1), app, :array(2), app, string_node("dev.toml")])
-    }
-
-    if text == "" { return :ok([:table([])]) }
-    if text.strip_prefix(`motd = "`) is some(rest)
-        and rest.strip_suffix(`"`) is some(motd)
-        and motd.bytes.all(byte => byte.is_letter()) {
-      return :ok([:table(["motd"]), string_node(motd)])
-    }
-
-    :failed(parser.Rejected { message: "the test didn't write this" })
-  }
-
-  fn parse_each(self, texts: [Str]) -> Parser.parse_each {
-    :ok(texts.map(_ => parser.Answer.undecided))
-  }
-}
-
 test "a kill, a power loss or a failing disk leaves the old text or the new"
-    with scenarios, Parser = MotdParser {} {
+    with scenarios, Parser = MotdParser() {
   with_folder(only_prod(`motd = "string"`, [("app.toml", `motd = "old"`)]), () => {
     // A second run that has nothing to do writes nothing, so it can't make up for a failed sync.
     scenarios.check_all_or_nothing("c set prod motd new", second_run_lasts: false)
@@ -1087,21 +788,6 @@ test "a file that can't be written is named" with scenarios {
     expect read_file("c/app.toml") == "http.timeout = 5\n"
   })
 }
-
-const base_and_prod = Sample {
-  order: "prod = ['base.toml', 'prod.toml']\n",
-  schema: "timeout = 'integer'\n",
-  files: [("base.toml", "timeout = 30\n"), ("prod.toml", "timeout = 5\n")],
-}
-
-const five_to_seven = """
-  Edited prod.toml:
-    -1: timeout = 5
-    +1: timeout = 7
-
-  timeout changes in:
-    prod: 5 from prod.toml -> 7 from prod.toml
-  """
 
 test "a folder is edited however its path ends" with scenarios {
   with_folder(base_and_prod, () => {
@@ -1158,7 +844,7 @@ test "an edit to a folder that's missing names the order, as any command does" w
 }
 
 test "a higher layer that's emptied after it was read stops the edit"
-    with scenarios, Parser = MotdParser {} {
+    with scenarios, Parser = MotdParser() {
   // The layer is emptied later and later, until it's too late for the run to ask for consent.
   interrupt_until(
     prod_and_dev,
@@ -1176,7 +862,7 @@ test "a higher layer that's emptied after it was read stops the edit"
 }
 
 test "whichever file breaks or goes during a run, only the instant before the save is missed"
-    with scenarios, Parser = MotdParser {} {
+    with scenarios, Parser = MotdParser() {
   file = each("order.toml", "schema.toml", "app.toml", "dev.toml")
   new_text: Str? = each(none, "?")
   command = each("c set prod motd new", "c unset prod motd")
@@ -1209,7 +895,7 @@ test "whichever file breaks or goes during a run, only the instant before the sa
 }
 
 test "a layer that becomes a link during a run stops the edit, though its text is the same"
-    with scenarios, Parser = MotdParser {} {
+    with scenarios, Parser = MotdParser() {
   interrupt_until(
     Sample { ..prod_and_dev, files: [("app.toml", `motd = "old"`), ("dev.toml", `motd = "old"`)] },
     "c set prod motd new",
@@ -1269,7 +955,7 @@ fn readers(path: Path) -> List<Bool> {
 }
 
 test "whoever could read a file before an edit can read it afterward"
-    with scenarios, Parser = MotdParser {} {
+    with scenarios, Parser = MotdParser() {
   (user, group) = (each(operator, service), each(operators, strangers))
   mode = each(0o400, 0o600, 0o200) | each(0o000, 0o040, 0o060, 0o020) | each(0o0, 0o4, 0o6, 0o2)
   with_folder(prod_and_dev, () => {
@@ -1305,7 +991,7 @@ test "the order or the schema in another role is called what it is" with scenari
 }
 
 test "files that are replaced by copies at any point in a run don't change its answer"
-    with scenarios, Parser = MotdParser {} {
+    with scenarios, Parser = MotdParser() {
   text = `motd = "string"`  // This does for the schema and for a layer.
   files = ["schema.toml", "app.toml", "dev.toml"]
   (one, another) = (each(files), each(files))
@@ -1332,25 +1018,8 @@ test "files that are replaced by copies at any point in a run don't change its a
   )
 }
 
-test "no command starts a parser for each small file" with scenarios {
-  command = each(
-    "check",
-    "explain prod",
-    "suggest prod timeout 7",
-    "set prod timeout 7",
-    "unset prod timeout",
-  )
-  files = List.filled_by(100, at => ("t{at}.toml", "timeout = {at}"))
-  with_folder(only_prod("timeout = 'integer'", files), () => {
-    expect run_command("c {command}").exit_code == 0
-
-    // That's for the order, the schema, the layers, a typed key and value, and the edited file.
-    expect Parser.parse.calls.size + Parser.parse_each.calls.size <= 6
-  })
-}
-
 test "a file that becomes a symbolic link while its draft is written stays one"
-    with scenarios, Parser = MotdParser {} {
+    with scenarios, Parser = MotdParser() {
   interrupt_until(
     Sample { ..prod_and_dev, files: prod_and_dev.files + [("unlisted.toml", `motd = "old"`)] },
     "c set prod motd new",
