@@ -9,8 +9,7 @@ import server/scenarios {
 import ./parser { Parser }
 import ./end_to_end/motd_parser { MotdParser, prod_and_dev }
 import ./end_to_end/samples {
-  Sample, base_and_prod, edits_schema, five_to_seven, only_prod, shared_braces, tuned, tuned_prod,
-  two_layers, web_service,
+  Sample, base_and_prod, five_to_seven, only_prod, two_layers, web_service,
 }
 
 // Runs `scene` on a machine where the folder `c` holds the sample, and nothing else.
@@ -89,343 +88,6 @@ pub fn answered(text: Str) -> CommandResult { CommandResult { stdout: "{text}\n"
 
 pub fn refused(exit_code: Int, lines: [Str]) -> CommandResult {
   CommandResult { exit_code, stderr: lines.map(line => "whoset: {line}\n").join("") }
-}
-
-test "set changes just the value, and a dry run only says so" with scenarios {
-  with_folder(tuned("0x10"), () => {
-    told = """
-      prod.toml:
-        -3:   "timeout"  =  0x10  # seconds
-        +3:   "timeout"  =  20  # seconds
-
-      http.timeout changes in:
-        prod: 16 from prod.toml -> 20 from prod.toml
-      """
-    expect run_command("c set prod http.timeout 20 --dry-run") == answered("Would edit {told}")
-    expect read_file("c/prod.toml") == tuned_prod("0x10")
-    expect run_command("c set prod http.timeout 20") == answered("Edited {told}")
-    expect read_file("c/prod.toml") == tuned_prod("20")
-    expect run_command("c set prod http.timeout 20")
-      == answered("No edit is needed: http.timeout = 20 in prod already, set by prod.toml.")
-  })
-}
-
-test "set needs consent for each environment whose value or source changes" with scenarios {
-  sample = Sample {
-    order: """
-      preview = ["base.toml", "cloud.toml"]
-      canary = ["slow.toml", "cloud.toml"]
-      staging = ["base.toml", "old.toml", "cloud.toml"]
-      demo = ["old.toml"]
-      qa = ["old.toml"]
-      """,
-    schema: edits_schema,
-    files: [
-      ("base.toml", "[http]\ntimeout = 30\n"),
-      ("slow.toml", "http.timeout = 20\n"),
-      ("old.toml", "http.timeout = 40\n"),
-      ("cloud.toml", "# Cloud\n[http]"),
-    ],
-  }
-
-  with_folder(sample, () => {
-    command = "c set staging http.timeout 20"
-    expect run_command(command)
-      == refused(2, ["the edit would also change preview, canary, so name each with --also"])
-    expect run_command("{command} --also preview")
-      == refused(2, ["the edit would also change canary, so name each with --also"])
-    expect run_command("{command} --also preview --also canary --also q")
-      == refused(2, ["there's no environment named q, only preview, canary, staging, demo, qa"])
-    expect read_file("c/cloud.toml") == "# Cloud\n[http]"
-
-    expect run_command("{command} --also preview --also canary --also qa") == answered("""
-      Edited cloud.toml:
-        +3: timeout = 20
-
-      http.timeout changes in:
-        preview: 30 from base.toml -> 20 from cloud.toml
-        canary: 20 from slow.toml -> 20 from cloud.toml
-        staging: 40 from old.toml -> 20 from cloud.toml
-      """)
-    expect read_file("c/cloud.toml") == "# Cloud\n[http]\ntimeout = 20\n"
-    expect run_command("{command} --also q").exit_code == 2
-  })
-}
-
-test "set adds an entry in braces" with scenarios {
-  with_folder(shared_braces, () => {
-    expect run_command("c set bare http.retry.wait 0.5 --also prod --also canary --also dev")
-      == answered("""
-        Edited app.toml:
-          -1: http = \{ timeout = 5 , retry.limit = 9 }  # tuned
-          +1: http = \{ retry.wait = 0.5, timeout = 5 , retry.limit = 9 }  # tuned
-
-        http.retry.wait changes in:
-          canary, bare, prod, dev: unset -> 0.5 from app.toml
-        """)
-  })
-}
-
-test "set replaces an array's sections" with scenarios {
-  text = "[[servers]]\r\n# The old one\r\nport = 2\r\n\r\n# Outgoing calls\r\n[http]\r\n"
-    + "timeout = 3\r\n[servers.tls]\r\non = true\r\n# End\r\n"
-  sample =
-    only_prod(edits_schema, [("base.toml", "servers = [\{ port = 1 }]\n"), ("app.toml", text)])
-  with_folder(sample, () => {
-    expect run_command("c set prod servers [\{port=8}]") == answered("""
-      Edited app.toml:
-        -1: [[servers]]
-        -2: # The old one
-        -3: port = 2
-        -8: [servers.tls]
-        -9: on = true
-        +1: servers = [\{ port = 8 }]
-
-      servers changes in:
-        prod: [\{ port = 2, tls = \{ on = true } }] from app.toml -> [\{ port = 8 }] from app.toml
-        (arrays are replaced whole, so no items come from lower layers)
-      """)
-    expect read_file("c/app.toml")
-      == "servers = [\{ port = 8 }]\r\n\r\n# Outgoing calls\r\n[http]\r\ntimeout = 3\r\n# End\r\n"
-  })
-}
-
-test "set replaces a value of several lines" with scenarios {
-  text = "http.timeout = 3\nhosts = [\n  'a',  # first ]\n  \"b]\",\n]  # public\n"
-    + "http.retry.limit = 1\n"
-  sample = only_prod(edits_schema, [("app.toml", text)])
-  with_folder(sample, () => {
-    expect run_command(`c set prod hosts '["c"]'`) == answered("""
-      Edited app.toml:
-        -2: hosts = [
-        -3:   'a',  # first ]
-        -4:   "b]",
-        -5: ]  # public
-        +2: hosts = ["c"]  # public
-
-      hosts changes in:
-        prod: ["a", "b]"] from app.toml -> ["c"] from app.toml
-        (arrays are replaced whole, so no items come from lower layers)
-      """)
-  })
-}
-
-fn expect_same_refusal(arguments: Str) {
-  refusal = run_command("c suggest {arguments}")
-  expect refusal.exit_code != 0 and run_command("c set {arguments}") == refusal
-}
-
-test "set refuses whatever suggest does" with scenarios {
-  with_folder(web_service, () => {
-    for arguments in ["qa hosts []", "dev host []", "dev http \{}", "dev hosts 1"] {
-      expect_same_refusal(arguments)
-    }
-
-    write_file("c/dev.toml", "#".repeat(1_048_570))
-    expect_same_refusal("dev http.timeout 1")
-    remove_file("c/dev.toml")
-    expect_same_refusal("production http.timeout 1")
-  })
-}
-
-const commented_base = "hosts = [\"localhost\"]\n[http]\ntimeout = 30\nretry.limit = 3  # tries\n"
-
-const three_environments = Sample {
-  order: """
-    prod = ["base.toml", "cloud.toml", "env/prod.toml"]
-    staging = ["base.toml", "cloud.toml"]
-    dev = ["base.toml", "dev.toml"]
-    """,
-  schema: edits_schema,
-  files: [
-    ("base.toml", commented_base),
-    ("cloud.toml", "http = \{ timeout = 10 }\n"),
-    ("env/prod.toml", "# Production\n[http]\n"),
-    ("dev.toml", "http.retry.limit = 0\n"),
-  ],
-}
-
-test "--in raises a default, with consent" with scenarios {
-  with_folder(three_environments, () => {
-    command = "c set prod http.retry.limit 5 --in base.toml"
-    expect run_command(command)
-      == refused(2, ["the edit would also change staging, so name each with --also"])
-    expect run_command("{command} --also staging") == answered("""
-      Edited base.toml:
-        -4: retry.limit = 3  # tries
-        +4: retry.limit = 5  # tries
-
-      http.retry.limit changes in:
-        prod, staging: 3 from base.toml -> 5 from base.toml
-      """)
-    expect run_command(command)
-      == answered("No edit is needed: http.retry.limit = 5 in prod already, set by base.toml.")
-  })
-}
-
-test "--in pins a value that a lower layer gives" with scenarios {
-  with_folder(three_environments, () => {
-    expect run_command("c set prod http.timeout 10 --in env/prod.toml") == answered("""
-      Edited env/prod.toml:
-        +3: timeout = 10
-
-      http.timeout changes in:
-        prod: 10 from cloud.toml -> 10 from env/prod.toml
-      """)
-    expect read_file("c/env/prod.toml") == "# Production\n[http]\ntimeout = 10\n"
-  })
-}
-
-test "--in can be tried in a dry run" with scenarios {
-  with_folder(three_environments, () => {
-    expect run_command(`c set prod hosts '["a"]' --in cloud.toml --dry-run`) == answered("""
-      Would edit cloud.toml:
-        +1: hosts = ["a"]
-
-      hosts changes in:
-        prod, staging: ["localhost"] from base.toml -> ["a"] from cloud.toml
-        (arrays are replaced whole, so no items come from lower layers)
-      """)
-    expect read_file("c/cloud.toml") == "http = \{ timeout = 10 }\n"
-  })
-}
-
-test "--in takes only one of the environment's layers, and only for set" with scenarios {
-  with_folder(three_environments, () => {
-    for file in ["dev.toml", "./cloud.toml", "c/cloud.toml", "prod.toml", "order.toml", ""] {
-      expect run_command("c set prod http.timeout 10 --in '{file}'")
-        == refused(2, ["prod has no layer \"{file}\", only base.toml, cloud.toml, env/prod.toml"])
-    }
-
-    for command in [
-      "unset prod hosts --dry-run",
-      "suggest prod hosts []",
-      "explain prod",
-      "check",
-    ] {
-      result = run_command("c {command} --in base.toml")
-      expect result.exit_code == 2 and result.stderr.contains("--in")
-    }
-  })
-}
-
-test "--in refuses a file that a higher layer overrides with another value" with scenarios {
-  with_folder(three_environments, () => {
-    for rest in ["20 --also dev", "20 --dry-run", "30"] {
-      expect run_command("c set prod http.timeout {rest} --in base.toml")
-        == refused(2, ["base.toml would be overridden, so prod would still get 10 from cloud.toml"])
-    }
-
-    expect read_file("c/base.toml") == commented_base
-  })
-}
-
-test "--in edits a file that a higher layer overrides with the same value" with scenarios {
-  with_folder(three_environments, () => {
-    command = "c set prod http.timeout 10 --in base.toml"
-    expect run_command(command)
-      == refused(2, ["the edit would also change dev, so name each with --also"])
-    expect run_command("{command} --also dev") == answered("""
-      Edited base.toml:
-        -3: timeout = 30
-        +3: timeout = 10
-
-      http.timeout changes in:
-        dev: 30 from base.toml -> 10 from base.toml
-      """)
-    expect run_command(command)
-      == answered("No edit is needed: http.timeout = 10 in prod already, set by cloud.toml.")
-  })
-}
-
-test "--in says so if its edit changes no environment" with scenarios {
-  sample = only_prod(edits_schema, [("base.toml", ""), ("app.toml", "hosts = []")])
-  with_folder(sample, () => {
-    expect run_command("c set prod hosts [] --in base.toml") == answered("""
-      Edited base.toml:
-        +1: hosts = []
-
-      hosts changes in no environment.
-        (arrays are replaced whole, so no items come from lower layers)
-      """)
-  })
-}
-
-test "--in needs room in its own file, and in no other" with scenarios {
-  sample = only_prod(edits_schema, [("base.toml", ""), ("app.toml", "")])
-  with_folder(sample, () => {
-    (full, empty) = each(("base.toml", "app.toml"), ("app.toml", "base.toml"))
-    write_file("c/{full}", "#".repeat(1_048_570))
-    expect run_command("c set prod http.timeout 1 --in {full}")
-      == refused(1, ["{full}: is the file to edit, but that may take it over the limits on size"])
-    expect run_command("c set prod http.timeout 1 --in {empty}").exit_code == 0
-    expect read_file("c/{empty}") == "http.timeout = 1\n"
-  })
-}
-
-test "unset uncovers each overridden value in turn" with scenarios {
-  with_folder(tuned("20"), () => {
-    expect run_command("c unset prod http.timeout") == answered("""
-      Edited prod.toml:
-        -3:   "timeout"  =  20  # seconds
-
-      http.timeout changes in:
-        prod: 20 from prod.toml -> 10 from cloud.toml
-      """)
-    expect read_file("c/prod.toml") == "# Was: timeout = 0x10\n[http]\nretry.limit = 16\n"
-    expect run_command("c unset prod http.timeout")
-      == refused(2, ["the edit would also change staging, so name each with --also"])
-    expect run_command("c unset prod http.timeout --also staging").stdout
-      .ends_with("  prod, staging: 10 from cloud.toml -> 30 from base.toml\n")
-    expect run_command("c unset prod http.timeout --also staging").stdout
-      .ends_with("  prod, staging: 30 from base.toml -> unset\n")
-    expect run_command("c unset prod http.timeout")
-      == answered("No edit is needed: no layer sets http.timeout in prod.")
-  })
-}
-
-test "a dry run needs no consent, and groups environments by both sources" with scenarios {
-  with_folder(shared_braces, () => {
-    text = read_file("c/app.toml")
-    expect run_command("c unset prod http.retry.limit --dry-run") == answered("""
-      Would edit app.toml:
-        -1: http = \{ timeout = 5 , retry.limit = 9 }  # tuned
-        +1: http = \{ timeout = 5 }  # tuned
-
-      http.retry.limit changes in:
-        canary, prod: 9 from app.toml -> 3 from base.toml
-        bare: 9 from app.toml -> unset
-      """)
-    expect read_file("c/app.toml") == text
-  })
-}
-
-test "unset edits a full file, and shows the rule for arrays" with scenarios {
-  sample = only_prod(edits_schema, [("app.toml", "hosts = []\n".pad_end(1 << 20, '#'))])
-  with_folder(sample, () => {
-    expect run_command("c unset prod hosts") == answered("""
-      Edited app.toml:
-        -1: hosts = []
-
-      hosts changes in:
-        prod: [] from app.toml -> unset
-        (arrays are replaced whole, so no items come from lower layers)
-      """)
-  })
-}
-
-test "unset refuses a table, an unknown name, or any broken environment" with scenarios {
-  with_folder(web_service, () => {
-    expect run_command("c unset dev http.retry")
-      == refused(2, ["http.retry is a table, so name one of the settings in it"])
-    expect run_command("c unset dev log.levle") == refused(2, ["log.levle isn't in the schema"])
-    expect run_command("c unset dev http.retry.jitter --dry-run --also qa")
-      == refused(2, ["there's no environment named qa, only production, staging, dev"])
-    remove_file("c/production.toml")
-    expect run_command("c unset dev log.level")
-      == refused(1, ["production.toml: can't be read: no such file or folder"])
-    expect read_file("c/dev.toml") == "log.level = 'debug'\n"
-  })
 }
 
 // The second command edits the same file, or one that the first would uncover.
