@@ -5,15 +5,16 @@ import ./toml { Key, Value, is_same }
 
 pub data Proposal { key: Key, value: Value }
 
-// What setting the value in `file` does to the other environments, which are given by position.
-pub data Edit {
+// What setting the value in `file` would do to the other environments, which are given by position.
+pub data Prediction {
   file: Text,
   changed: List<Size>,     // These get a different value.
   taken_over: List<Size>,  // These have the value already, and get it from `file` instead.
 }
 
-// `edits` has one for each layer that works, from lowest to highest. `best` is a position in it.
-pub data Advice { edits: List<Edit>, best: Size }
+// `predictions` has one for each layer that works, from lowest to highest. `best` is a position in
+// it.
+pub data Advice { predictions: List<Prediction>, best: Size }
 
 // What `set` is to do. It refuses a file that's `overridden`.
 pub type Plan = set_in(file: Text) | overridden(file: Text) | nothing_to_do
@@ -105,27 +106,27 @@ spec fn others_with(
 }
 
 spec fn is_accurate(
-  candidate: Edit,
+  prediction: Prediction,
   environments: [Environment],
   target: Int,
   proposal: Proposal,
 ) -> Bool {
-  candidate.changed == others_with(:changed, environments, target, candidate.file, proposal)
-    and candidate.taken_over
-      == others_with(:taken_over, environments, target, candidate.file, proposal)
+  prediction.changed == others_with(:changed, environments, target, prediction.file, proposal)
+    and prediction.taken_over
+      == others_with(:taken_over, environments, target, prediction.file, proposal)
 }
 
 spec fn mentions_all(
-  candidate: Edit,
+  prediction: Prediction,
   environments: [Environment],
   target: Int,
   proposal: Proposal,
 ) -> Bool {
   every at, other in environments {
     at == target
-      or candidate.changed.has(at)
-      or candidate.taken_over.has(at)
-      or is_untouched(other, candidate.file, proposal)
+      or prediction.changed.has(at)
+      or prediction.taken_over.has(at)
+      or is_untouched(other, prediction.file, proposal)
   }
 }
 
@@ -140,22 +141,22 @@ pub fn advise(environments: [Environment], target: Size, proposal: Proposal) -> 
 
   // Each edit gives the value, and lists exactly the other environments that it affects.
   claim if result is some(advice) {
-    advice.best < advice.edits.size and every candidate in advice.edits {
-      works(environments[target], candidate.file, proposal)
-        and is_accurate(candidate, environments, target, proposal)
+    advice.best < advice.predictions.size and every prediction in advice.predictions {
+      works(environments[target], prediction.file, proposal)
+        and is_accurate(prediction, environments, target, proposal)
     }
   }
 
   // Nobody is surprised: an environment that the best edit doesn't mention is left as it was.
   claim if result is some(advice) {
-    mentions_all(advice.edits[advice.best], environments, target, proposal)
+    mentions_all(advice.predictions[advice.best], environments, target, proposal)
   }
 
   // No layer that works would change fewer of them than the best does.
   claim if result is some(advice) {
     every layer in environments[target].layers {
       if works(environments[target], layer.file, proposal) {
-        advice.edits[advice.best].changed.size
+        advice.predictions[advice.best].changed.size
           <= others_with(:changed, environments, target, layer.file, proposal).size
       }
     }
@@ -164,46 +165,53 @@ pub fn advise(environments: [Environment], target: Size, proposal: Proposal) -> 
   environment = environments[target]
   if has_value(environment, proposal) { return none }
 
-  var edits = List<Edit>()
+  var predictions = List<Prediction>()
   for at, layer in environment.layers {
     invariant every lower in environment.layers[..at] {
-      if works(environment, lower.file, proposal) { edits.any(each => each.file == lower.file) }
+      if works(environment, lower.file, proposal) {
+        predictions.any(each => each.file == lower.file)
+      }
     }
 
     if reaches(environment, layer.file, proposal) {
-      edits.push(predict(environments, target, layer.file, proposal))
+      predictions.push(predict(environments, target, layer.file, proposal))
     }
   }
 
   // A tie goes to the highest layer, which is the most specific to the target.
   var best: Size = 0
-  for at, candidate in edits {
-    if candidate.changed.size <= edits[best].changed.size { best = at }
+  for at, prediction in predictions {
+    if prediction.changed.size <= predictions[best].changed.size { best = at }
   }
 
-  Advice { edits, best }
+  Advice { predictions, best }
 }
 
-// `chosen` is the layer that the operator named, if any.
-pub fn plan(environments: [Environment], target: Size, proposal: Proposal, chosen: Text?) -> Plan {
+// `named_file` is the one that the operator named with --in, if any.
+pub fn plan(
+  environments: [Environment],
+  target: Size,
+  proposal: Proposal,
+  named_file: Text?,
+) -> Plan {
   require target < environments.size
 
   // The target ends up with the value: from the file that's edited, or as it did before.
   claim match result {
     :set_in(file) => will_get(environments[target], file, proposal)
     :nothing_to_do => gets_value(environments[target].layers, proposal)
-    :overridden(file) => chosen == file and not will_get(environments[target], file, proposal)
+    :overridden(file) => named_file == file and not will_get(environments[target], file, proposal)
   }
 
-  // Unless a file is chosen, it's the one that's advised, and the value wins there.
-  claim if chosen is none and result is :set_in(file) {
+  // Unless a file is named, it's the one that's advised, and the value wins there.
+  claim if named_file is none and result is :set_in(file) {
     works(environments[target], file, proposal)
       and advise(environments, target, proposal) is some(advice)
-      and file == advice.edits[advice.best].file
+      and file == advice.predictions[advice.best].file
   }
 
-  // No file takes the chosen one's place, and that's left alone only if it has the value.
-  claim if chosen is some(file) {
+  // No file takes the named one's place, and that's left alone only if it has the value.
+  claim if named_file is some(file) {
     match result {
       :set_in(edited) => edited == file
       :nothing_to_do => is_set_in(environments[target].layer(file), proposal)
@@ -211,9 +219,9 @@ pub fn plan(environments: [Environment], target: Size, proposal: Proposal, chose
     }
   }
 
-  file = chosen else {
+  file = named_file else {
     advice = advise(environments, target, proposal) else return :nothing_to_do
-    return :set_in(advice.edits[advice.best].file)
+    return :set_in(advice.predictions[advice.best].file)
   }
 
   environment = environments[target]
@@ -288,7 +296,7 @@ fn effect(environment: Environment, file: Str, proposal: Proposal) -> Effect {
   }
 }
 
-fn predict(environments: [Environment], target: Size, file: Str, proposal: Proposal) -> Edit {
+fn predict(environments: [Environment], target: Size, file: Str, proposal: Proposal) -> Prediction {
   claim result.file == file and is_accurate(result, environments, target, proposal)
   claim mentions_all(result, environments, target, proposal)
 
@@ -302,5 +310,5 @@ fn predict(environments: [Environment], target: Size, file: Str, proposal: Propo
     }
   }
 
-  Edit { file, changed, taken_over }
+  Prediction { file, changed, taken_over }
 }

@@ -3,7 +3,7 @@ import io
 import ./advice { Proposal }
 import ./command_line { Choice, Consent }
 import ./editing
-import ./edits
+import ./edit_proofs
 import ./folder { Folder, has_all_layers }
 import ./layers { Environment, Layer }
 import ./problems { broken }
@@ -67,8 +67,8 @@ pub fn suggest(config: Folder, name: Str, typed_key: Str, typed_value: Str) -> T
 
   // No edit is suggested that would keep its file from loading, or change another setting.
   claim before report.suggestion(all, at, wanted, offered) {
-    edits.is_safe(
-      all[at].layer(offered.edits[offered.best].file).document,
+    edit_proofs.is_safe(
+      all[at].layer(offered.predictions[offered.best].file).document,
       wanted,
       toml.assignment(wanted.key, wanted.value),
       config.shape,
@@ -81,8 +81,8 @@ pub fn suggest(config: Folder, name: Str, typed_key: Str, typed_value: Str) -> T
   found = advice.advise(environments, target, proposal)
     else return report.no_edit_needed(environments[target], proposal)
 
-  layer = layer_to_edit(environments[target], found.edits[found.best].file, proposal)
-  proof edits.room_makes_it_safe(layer.document, proposal, config.shape)
+  layer = layer_to_edit(environments[target], found.predictions[found.best].file, proposal)
+  proof edit_proofs.room_makes_it_safe(layer.document, proposal, config.shape)
   report.suggestion(environments, target, proposal, found)
 }
 

@@ -7,8 +7,8 @@ import ./layers { Environment, Layer }
 import ./problems { broken }
 import ./question { bad_question }
 import ./report
-import ./revision
-import ./rewrite
+import ./edit_check
+import ./edit_text
 import ./saving
 import ./schema
 import ./toml { Value }
@@ -33,20 +33,20 @@ pub fn make_edit(
   claim before saving.save(_, was, now) {
     identical(was, layer)
       and schema.fits(now.document.root, config.shape)
-      and revision.is_revision(was, now.value, key, value)
+      and edit_check.is_revision(was, now.value, key, value)
   }
 
   // The target gets the value, or else what its other layers give.
   claim before saving.save(_, _, now) {
     if value is some(wanted) {
       if advice.will_get(environments[target], layer.file, Proposal { key, value: wanted }) {
-        advice.gets_value(revision.layers_after(environments[target].layers, now), Proposal {
+        advice.gets_value(edit_check.layers_after(environments[target].layers, now), Proposal {
           key,
           value: wanted,
         })
       }
     } else {
-      revision.falls_back(environments[target].layers, now, key)
+      edit_check.falls_back(environments[target].layers, now, key)
     }
   }
 
@@ -55,31 +55,31 @@ pub fn make_edit(
     every at, other in environments {
       at == target
         or consent.also.has(other.name)
-        or revision.is_undisturbed(other.layers, revision.layers_after(other.layers, now), key)
+        or edit_check.is_undisturbed(other.layers, edit_check.layers_after(other.layers, now), key)
     }
   }
 
   saving.refuse_link(config, layer.file)
   rewritten = if value is some(wanted) {
-    rewrite.set(layer.document, key, wanted)
+    edit_text.set(layer.document, key, wanted)
   } else {
-    rewrite.unset(layer.document, key)
+    edit_text.unset(layer.document, key)
   }
 
-  edited = Frozen.of(revision.reload(layer, rewritten.text, key, value, config.shape) catch e {
+  edited = Frozen.of(edit_check.reload(layer, rewritten.text, key, value, config.shape) catch e {
     fail broken(layer.file, "wasn't edited, since its new text {e.reason}")
   })
 
-  proof revision.unset_falls_back(environments[target].layers, edited, key)
+  proof edit_check.unset_falls_back(environments[target].layers, edited, key)
   if value is some(wanted) {
-    proof revision.set_value_wins(environments[target].layers, edited, Proposal {
+    proof edit_check.set_value_wins(environments[target].layers, edited, Proposal {
       key,
       value: wanted,
     })
   }
 
-  after = revision.with_layer(environments, edited)
-  affected = revision.affected(environments, after, key)
+  after = edit_check.with_layer(environments, edited)
+  affected = edit_check.affected(environments, after, key)
   output = report.edited_lines(layer.file, rewritten, consent.dry_run)
     + report.changes(environments, after, affected, key)
   if consent.dry_run { return output }

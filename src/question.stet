@@ -2,7 +2,7 @@
 import system
 import ./advice { Proposal }
 import ./documents
-import ./edits
+import ./edit_proofs
 import ./problems { Problems }
 import ./schema { Shape }
 import ./toml { Key, Scalar, Value }
@@ -46,7 +46,7 @@ pub fn read_setting_key(typed: Str, shape: Shape) -> Key {
 
 // Reads a value for one setting, and holds it to the same schema and limits as a file.
 pub fn read_proposal(typed_key: Str, typed_value: Str, shape: Shape) -> Proposal {
-  claim if succeeds { edits.is_valid(result, shape) }
+  claim if succeeds { edit_proofs.is_valid(result, shape) }
 
   key = read_setting_key(typed_key, shape)
   name = toml.written_key(key)
@@ -70,7 +70,7 @@ pub fn read_proposal(typed_key: Str, typed_value: Str, shape: Shape) -> Proposal
   value = document.root.at(key) else fail not_a_value
 
   proof schema.part_fits(document.root, shape, key)
-  proof edits.part_is_within(document.root, key, documents.max_depth, documents.max_key_bytes)
+  proof edit_proofs.part_is_within(document.root, key, documents.max_depth, documents.max_key_bytes)
   Proposal { key, value }
 }
 

@@ -1,9 +1,9 @@
 // Words the answers.
-import ./advice { Advice, Edit, Proposal }
+import ./advice { Advice, Prediction, Proposal }
 import ./layers { Environment, Layer, outcome }
 import ./layout
 import ./order { Order }
-import ./rewrite { Rewrite }
+import ./edit_text { Rewrite }
 import ./toml { Key, assignment }
 
 const array_rule = "arrays are replaced whole, so no items come from lower layers"
@@ -88,7 +88,7 @@ pub fn suggestion(
   advice: Advice,
 ) -> Text {
   environment = environments[target]
-  best = advice.edits[advice.best]
+  best = advice.predictions[advice.best]
   var output = "To get {goal(environment, proposal)}, edit {best.file}:\n"
   for step in instructions(environment.layer(best.file), proposal) { output.add("  {step}\n") }
   if proposal.value is :array(_) { output.add("  ({array_rule})\n") }
@@ -125,7 +125,7 @@ fn instructions(layer: Layer, proposal: Proposal) -> List<Text> {
   removals + ["{position}, add {assignment(key[place.depth..], proposal.value)}"]
 }
 
-fn side_effects(environments: [Environment], best: Edit, key: [Text]) -> Text {
+fn side_effects(environments: [Environment], best: Prediction, key: [Text]) -> Text {
   if best.changed.is_empty() and best.taken_over.is_empty() {
     return "No other environment is affected.\n"
   }
@@ -173,9 +173,9 @@ fn alternatives(
   key = proposal.key
   var output = ""
   for layer in reverse target.layers {
-    if layer.file == advice.edits[advice.best].file { continue }
+    if layer.file == advice.predictions[advice.best].file { continue }
 
-    verdict = if advice.edits.first_where(each => each.file == layer.file) is some(other) {
+    verdict = if advice.predictions.first_where(each => each.file == layer.file) is some(other) {
       if layer.document.has_room_for(key, proposal.value) {
         "would work too, and {summary(environments, other)}"
       } else {
@@ -191,7 +191,7 @@ fn alternatives(
   output
 }
 
-fn summary(environments: [Environment], other: Edit) -> Text {
+fn summary(environments: [Environment], other: Prediction) -> Text {
   var effects = List<Text>()
   if not other.changed.is_empty() {
     effects.push("change the value in {names(environments, other.changed)}")

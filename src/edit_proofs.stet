@@ -1,5 +1,4 @@
-// What a suggested edit does to a file's values. This is only for proofs: rewrite.stet makes the
-// edit.
+// Proves that a suggested edit leaves a file's values sound, however it's made. Nothing here runs.
 import ./advice { Proposal }
 import ./documents { Document, is_within, is_within_limits, max_depth, max_key_bytes, total_values }
 import ./schema { Shape, fits, shape_at }

@@ -1,5 +1,5 @@
-// Works out what an edit would do. The new text is parsed again, and everything is judged by what
-// it really holds, so a slip in rewrite.stet can't reach the disk.
+// Checks an edit before it's saved, and finds whom it affects. The new text is parsed again, and
+// judged by what it really holds, so a slip in edit_text.stet can't reach the disk.
 import ./advice { Proposal, gets_value, outcome_after }
 import ./documents
 import ./layers { Environment, Layer, has_setting, outcome }
