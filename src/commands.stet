@@ -2,7 +2,7 @@
 import io
 import ./advice { Proposal }
 import ./command_line { Choice, Consent }
-import ./editing
+import ./editing { Edit }
 import ./edit_proofs
 import ./folder { Folder, has_all_layers }
 import ./layers { Environment, Layer }
@@ -114,16 +114,17 @@ pub fn set(
 ) -> Text {
   // The edit gives the value to the environment that was named. It's to the file that was named, or
   // else to one where the value wins.
-  claim before editing.make_edit(_, all, at, chosen, key, value, _) {
+  claim before editing.carry_out(_, all, at, planned, _) {
     is_whole_order(all, config)
       and all[at].name == name
       and last question.read_proposal(_, _, _) returned wanted
-      and key == wanted.key
+      and planned.key == wanted.key
+      and planned.change is :set(value)
       and identical(value, wanted.value)
       and if choice.file is some(file) {
-        chosen.file == file and advice.will_get(all[at], file, wanted)
+        planned.layer.file == file and advice.will_get(all[at], file, wanted)
       } else {
-        advice.works(all[at], chosen.file, wanted)
+        advice.works(all[at], planned.layer.file, wanted)
       }
   }
 
@@ -138,19 +139,20 @@ pub fn set(
     :overridden(file) => fail bad_question(report.overridden(environment, file, proposal.key))
     :set_in(file) => {
       layer = layer_to_edit(environment, file, proposal)
-      editing.make_edit(config, environments, target, layer, proposal.key, proposal.value, consent)
+      planned = Edit { layer, key: proposal.key, change: :set(proposal.value) }
+      editing.carry_out(config, environments, target, planned, consent)
     }
   }
 }
 
 pub fn unset(config: Folder, name: Str, typed_key: Str, consent: Consent) -> Text {
   // The setting is removed from its source, in the environment that was named.
-  claim before editing.make_edit(_, all, at, chosen, removed, value, _) {
+  claim before editing.carry_out(_, all, at, planned, _) {
     is_whole_order(all, config)
       and all[at].name == name
-      and value is none
-      and layers.outcome(all[at].layers, removed) is some(winner)
-      and winner.file == chosen.file
+      and planned.change is :unset
+      and layers.outcome(all[at].layers, planned.key) is some(winner)
+      and winner.file == planned.layer.file
   }
 
   target = find_environment(config, name)
@@ -160,7 +162,7 @@ pub fn unset(config: Folder, name: Str, typed_key: Str, consent: Consent) -> Tex
   layer =
     environments[target].source(key) else return report.nothing_to_unset(environments[target], key)
 
-  editing.make_edit(config, environments, target, layer, key, none, consent)
+  editing.carry_out(config, environments, target, Edit { layer, key, change: :unset }, consent)
 }
 
 pub fn check(config: Folder) -> Text {

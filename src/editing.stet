@@ -1,26 +1,37 @@
 // The steps of an edit, once its file has been chosen: make the new text, check it, find whom it
 // affects, ask for consent, and save.
-import ./advice { Proposal }
+import ./advice { Proposal, gets_value, will_get }
 import ./command_line { Consent }
+import ./edit_check { is_revision, layers_after }
+import ./edit_text { Rewrite }
 import ./folder { Folder }
 import ./layers { Environment, Layer }
 import ./problems { broken }
 import ./question { bad_question }
 import ./report
-import ./edit_check
-import ./edit_text
 import ./saving
-import ./schema
-import ./toml { Value }
+import ./schema { Shape }
+import ./toml { Key, Value }
 
-// Gives `value` to `key` in one of the target's layers, or removes the setting if that's none.
-pub fn make_edit(
+pub type Change = set(Value) | unset
+
+// A change to the setting at `key`, in one layer.
+pub data Edit { layer: read Layer, key: Key, change: Change }
+
+// Says that `now` is the edit's layer with just that change, and that it fits the schema.
+spec fn is_result_of(planned: Edit, now: Layer, shape: Shape) -> Bool {
+  schema.fits(now.document.root, shape) and match planned.change {
+    :set(value) => is_revision(planned.layer, now, planned.key, value)
+    :unset => is_revision(planned.layer, now, planned.key, none)
+  }
+}
+
+// Makes an edit to one of the target's layers, and returns the answer.
+pub fn carry_out(
   config: Folder,
   environments: [Environment],
   target: Size,
-  layer: Layer,
-  key: [Text],
-  value: Value?,
+  planned: Edit,
   consent: Consent,
 ) -> Text {
   require target < environments.size
@@ -31,22 +42,19 @@ pub fn make_edit(
 
   // What's saved loads, and differs from what was read in just this setting.
   claim before saving.save(_, was, now) {
-    identical(was, layer)
-      and schema.fits(now.document.root, config.shape)
-      and edit_check.is_revision(was, now.value, key, value)
+    identical(was, planned.layer) and is_result_of(planned, now.value, config.shape)
   }
 
   // The target gets the value, or else what its other layers give.
   claim before saving.save(_, _, now) {
-    if value is some(wanted) {
-      if advice.will_get(environments[target], layer.file, Proposal { key, value: wanted }) {
-        advice.gets_value(edit_check.layers_after(environments[target].layers, now), Proposal {
-          key,
-          value: wanted,
-        })
+    match planned.change {
+      :set(value) => {
+        wanted = Proposal { key: planned.key, value }
+        if will_get(environments[target], planned.layer.file, wanted) {
+          gets_value(layers_after(environments[target].layers, now), wanted)
+        }
       }
-    } else {
-      edit_check.falls_back(environments[target].layers, now, key)
+      :unset => edit_check.falls_back(environments[target].layers, now, planned.key)
     }
   }
 
@@ -55,27 +63,17 @@ pub fn make_edit(
     every at, other in environments {
       at == target
         or consent.also.has(other.name)
-        or edit_check.is_undisturbed(other.layers, edit_check.layers_after(other.layers, now), key)
+        or edit_check.is_undisturbed(other.layers, layers_after(other.layers, now), planned.key)
     }
   }
 
+  Edit { layer, key, change } = planned
   saving.refuse_link(config, layer.file)
-  rewritten = if value is some(wanted) {
-    edit_text.set(layer.document, key, wanted)
-  } else {
-    edit_text.unset(layer.document, key)
-  }
-
-  edited = Frozen.of(edit_check.reload(layer, rewritten.text, key, value, config.shape) catch e {
-    fail broken(layer.file, "wasn't edited, since its new text {e.reason}")
-  })
+  (rewritten, edited) = planned.revise(config.shape)
 
   proof edit_check.unset_falls_back(environments[target].layers, edited, key)
-  if value is some(wanted) {
-    proof edit_check.set_value_wins(environments[target].layers, edited, Proposal {
-      key,
-      value: wanted,
-    })
+  if change is :set(value) {
+    proof edit_check.set_value_wins(environments[target].layers, edited, Proposal { key, value })
   }
 
   after = edit_check.with_layer(environments, edited)
@@ -87,6 +85,21 @@ pub fn make_edit(
   require_consent(environments, affected.filter(at => at != target), consent.also)
   saving.save(config, layer, edited, environments)
   output
+}
+
+// Makes the layer's new text, and loads that as a layer.
+fn Edit.revise(self, shape: Shape) -> (Rewrite, Frozen<Layer>) {
+  rewritten = match @change {
+    :set(value) => edit_text.set(@layer.document, @key, value)
+    :unset => edit_text.unset(@layer.document, @key)
+  }
+
+  setting_after: Value? = if @change is :set(value) { value } else { none }
+  edited = edit_check.reload(@layer, rewritten.text, @key, setting_after, shape) catch e {
+    fail broken(@layer.file, "wasn't edited, since its new text {e.reason}")
+  }
+
+  (rewritten, Frozen.of(edited))
 }
 
 fn require_consent(environments: [Environment], others: [Size], also: [Text]) {
