@@ -135,9 +135,7 @@ pub fn advise(environments: [Environment], target: Size, proposal: Proposal) -> 
   require target < environments.size
   require not environments[target].layers.is_empty()  // The order file refuses an empty list.
 
-  claim (result is none)
-    == (outcome(environments[target].layers, proposal.key) is some(now)
-      and is_same(now.value, proposal.value))
+  claim (result is none) == gets_value(environments[target].layers, proposal)
 
   // Each edit gives the value, and lists exactly the other environments that it affects.
   claim if result is some(advice) {
@@ -247,9 +245,7 @@ pub proof fn naming_the_advised_file_changes_nothing(
 }
 
 fn has_value(environment: Environment, proposal: Proposal) -> Bool {
-  claim result
-    == (outcome(environment.layers, proposal.key) is some(now)
-      and is_same(now.value, proposal.value))
+  claim result == gets_value(environment.layers, proposal)
 
   source = environment.source(proposal.key) else return false
   is_set_in(source, proposal)

@@ -4,7 +4,7 @@ import ./advice { Proposal }
 import ./command_line { Choice, Consent }
 import ./editing { Edit }
 import ./edit_proofs
-import ./folder { Folder, has_all_layers }
+import ./folder { Folder, has_all_layers, is_whole_order }
 import ./layers { Environment, Layer }
 import ./problems { broken }
 import ./question { bad_question }
@@ -50,11 +50,7 @@ pub fn explain(config: Folder, name: Str, typed_key: Text?) -> Text {
 pub fn suggest(config: Folder, name: Str, typed_key: Str, typed_value: Str) -> Text {
   // The advice is for the environment that was named, and takes every other one into account.
   claim before advice.advise(all, at, _) {
-    all.size == config.order.size
-      and all[at].name == name
-      and every i, entry in config.order.entry_list() {
-        all[i].name == entry.key and has_all_layers(all[i], entry.value, config.shape)
-      }
+    is_whole_order(all, config.order, config.shape) and all[at].name == name
   }
 
   claim before report.suggestion(all, at, wanted, offered) {
@@ -98,12 +94,6 @@ fn layer_to_edit(environment: Environment, file: Str, proposal: Proposal) -> rea
   layer
 }
 
-spec fn is_whole_order(all: [Environment], config: Folder) -> Bool {
-  all.size == config.order.size and every at, entry in config.order.entry_list() {
-    all[at].name == entry.key and has_all_layers(all[at], entry.value, config.shape)
-  }
-}
-
 pub fn set(
   config: Folder,
   name: Str,
@@ -115,7 +105,7 @@ pub fn set(
   // The edit gives the value to the environment that was named. It's to the file that was named, or
   // else to one where the value wins.
   claim before editing.carry_out(_, all, at, planned, _) {
-    is_whole_order(all, config)
+    is_whole_order(all, config.order, config.shape)
       and all[at].name == name
       and last question.read_proposal(_, _, _) returned wanted
       and planned.key == wanted.key
@@ -148,7 +138,7 @@ pub fn set(
 pub fn unset(config: Folder, name: Str, typed_key: Str, consent: Consent) -> Text {
   // The setting is removed from its source, in the environment that was named.
   claim before editing.carry_out(_, all, at, planned, _) {
-    is_whole_order(all, config)
+    is_whole_order(all, config.order, config.shape)
       and all[at].name == name
       and planned.change is :unset
       and layers.outcome(all[at].layers, planned.key) is some(winner)

@@ -35,6 +35,13 @@ pub spec fn has_all_layers(environment: Environment, files: [Text], shape: Shape
   }
 }
 
+// Says that `all` has each of the order's environments, in its place and with all of its layers.
+pub spec fn is_whole_order(all: [Environment], listed: Order, shape: Shape) -> Bool {
+  all.size == listed.size and every at, entry in listed.entry_list() {
+    all[at].name == entry.key and has_all_layers(all[at], entry.value, shape)
+  }
+}
+
 spec fn share_files(one: Environment, another: Environment) -> Bool {
   every ours in one.layers {
     every theirs in another.layers { ours.file != theirs.file or identical(ours, theirs) }
@@ -50,11 +57,7 @@ pub spec fn all_share_files(environments: [Environment]) -> Bool {
 // Loads the environments in `wanted`, or fails with the problems of all of their files.
 pub fn Folder.load(self, wanted: Order) -> List<Environment> {
   // No layer is dropped or moved, and each one fits the schema.
-  claim if succeeds {
-    result.size == wanted.size and every at, entry in wanted.entry_list() {
-      result[at].name == entry.key and has_all_layers(result[at], entry.value, @shape)
-    }
-  }
+  claim if succeeds { is_whole_order(result, wanted, @shape) }
 
   // Environments that share a file see the same contents, so an edit to it means the same in each.
   claim if succeeds { all_share_files(result) }
