@@ -76,8 +76,10 @@ spec fn true_effect(environment: Environment, file: Str, proposal: Proposal) -> 
   if before.file == file { :unaffected } else { :taken_over }
 }
 
-// Says that the environment has the same value, from the same file, before and after the edit.
-spec fn is_untouched(environment: Environment, file: Str, proposal: Proposal) -> Bool {
+// Predicts that the environment has the same value, from the same file, before and after the edit.
+// `suggest` goes by this, since it makes no edit. `set` and `unset` ask the same of the layers that
+// their edit really gives, with `edit_check.keeps_outcome`.
+spec fn would_keep_outcome(environment: Environment, file: Str, proposal: Proposal) -> Bool {
   before = outcome(environment.layers, proposal.key)
   after = outcome_after(environment.layers, file, proposal)
   identical(before, after)
@@ -126,7 +128,7 @@ spec fn mentions_all(
     at == target
       or prediction.changed.has(at)
       or prediction.taken_over.has(at)
-      or is_untouched(other, prediction.file, proposal)
+      or would_keep_outcome(other, prediction.file, proposal)
   }
 }
 
@@ -281,7 +283,7 @@ fn reaches(environment: Environment, file: Str, proposal: Proposal) -> Bool {
 
 fn effect(environment: Environment, file: Str, proposal: Proposal) -> Effect {
   claim result == true_effect(environment, file, proposal)
-  claim if result == :unaffected { is_untouched(environment, file, proposal) }
+  claim if result == :unaffected { would_keep_outcome(environment, file, proposal) }
 
   if not reaches(environment, file, proposal) { return :unaffected }
   if not has_value(environment, proposal) { return :changed }

@@ -37,8 +37,9 @@ pub spec fn layers_after(layers: [Frozen<Layer>], edited: Frozen<Layer>) -> [Fro
   layers.map(layer => if layer.file == edited.file { edited } else { layer })
 }
 
-// Says that the key has the same value, from the same file, or that neither sets it.
-pub spec fn is_undisturbed(before: [Frozen<Layer>], after: [Frozen<Layer>], key: [Text]) -> Bool {
+// Says that the key has the same value, from the same file, or that neither sets it. This is what
+// `advice.would_keep_outcome` predicts, and `is_affected` is the code that's proved to test it.
+pub spec fn keeps_outcome(before: [Frozen<Layer>], after: [Frozen<Layer>], key: [Text]) -> Bool {
   was = outcome(before, key) else return outcome(after, key) is none
   outcome(after, key) is some(now) and was.file == now.file and is_same(was.value, now.value)
 }
@@ -163,22 +164,21 @@ pub fn affected(before: [Environment], after: [Environment], key: [Text]) -> Lis
   require before.size == after.size
 
   claim every at in 0..before.size {
-    result.has(at) == not is_undisturbed(before[at].layers, after[at].layers, key)
+    result.has(at) == not keeps_outcome(before[at].layers, after[at].layers, key)
   }
 
   var positions = List<Size>()
   for at, environment in before {
-    if not is_unchanged(environment, after[at], key) { positions.push(at) }
+    if is_affected(environment, after[at], key) { positions.push(at) }
   }
 
   positions
 }
 
-fn is_unchanged(before: Environment, after: Environment, key: [Text]) -> Bool {
-  claim result == is_undisturbed(before.layers, after.layers, key)
+fn is_affected(before: Environment, after: Environment, key: [Text]) -> Bool {
+  claim result == not keeps_outcome(before.layers, after.layers, key)
 
-  was = before.source(key) else return after.source(key) is none
-  after.source(key) is some(now)
-    and was.file == now.file
-    and are_equal(was.setting(key), now.setting(key))
+  was = before.source(key) else return after.source(key) is not none
+  now = after.source(key) else return true
+  was.file != now.file or not are_equal(was.setting(key), now.setting(key))
 }

@@ -63,7 +63,7 @@ pub fn carry_out(
     every at, other in environments {
       at == target
         or consent.also.has(other.name)
-        or edit_check.is_undisturbed(other.layers, layers_after(other.layers, now), planned.key)
+        or edit_check.keeps_outcome(other.layers, layers_after(other.layers, now), planned.key)
     }
   }
 
