@@ -79,7 +79,7 @@ pub fn carry_out(
   after = edit_check.with_layer(environments, edited)
   affected = edit_check.affected(environments, after, key)
   output = report.edited_lines(layer.file, rewritten, consent.dry_run)
-    + report.changes(environments, after, affected, key)
+    + report.changes(environments, after, affected, key, config.shape)
   if consent.dry_run { return output }
 
   require_consent(environments, affected.filter(at => at != target), consent.also)

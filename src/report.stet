@@ -4,6 +4,7 @@ import ./layers { Environment, Layer, outcome }
 import ./layout
 import ./order { Order }
 import ./edit_text { Rewrite }
+import ./schema { Shape }
 import ./toml { Key, assignment }
 
 const array_rule = "arrays are replaced whole, so no items come from lower layers"
@@ -212,7 +213,13 @@ pub fn edited_lines(file: Str, rewritten: Rewrite, is_dry_run: Bool) -> Text {
 }
 
 // Environments with the same source before, and the same source after, share a line.
-pub fn changes(before: [Environment], after: [Environment], affected: [Size], key: [Text]) -> Text {
+pub fn changes(
+  before: [Environment],
+  after: [Environment],
+  affected: [Size],
+  key: [Text],
+  shape: Shape,
+) -> Text {
   var output = "\n{toml.written_key(key)} changes in"
   output.add(if affected.is_empty() { " no environment.\n" } else { ":\n" })
   groups = affected.group_by(at => (source_file(before[at], key), source_file(after[at], key)))
@@ -221,15 +228,10 @@ pub fn changes(before: [Environment], after: [Environment], affected: [Size], ke
     output.add("  {names(before, group)}: {was} -> {value_and_source(after[group[0]], key)}\n")
   }
 
-  if before.any(each => has_array(each, key)) or after.any(each => has_array(each, key)) {
-    output.add("  ({array_rule})\n")
-  }
+  // Every answer about an array gives the rule, even if an edit with --in changes no environment.
+  if shape.at(key) is some(:array(_)) { output.add("  ({array_rule})\n") }
 
   output
-}
-
-fn has_array(environment: Environment, key: [Text]) -> Bool {
-  environment.source(key) is some(source) and source.setting(key) is some(:array(_))
 }
 
 pub fn names(environments: [Environment], positions: [Size]) -> Text {
