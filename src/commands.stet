@@ -2,8 +2,8 @@
 import io
 import ./advice { Proposal }
 import ./command_line { Choice, Consent }
-import ./editing { Edit }
 import ./edit_proofs
+import ./editing { Edit }
 import ./folder { Folder, has_all_layers, is_whole_order }
 import ./layers { Environment, Layer }
 import ./problems { broken }

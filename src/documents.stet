@@ -103,14 +103,15 @@ pub fn parse(text: Str) -> Document {
 
   if text.size > max_bytes { fail ParseError.too_many_bytes }
 
-  nodes = match Parser.parse(text) {
-    :ok(nodes) => nodes
-    :failed(rejected) => fail ParseError.not_toml(rejected.message)
+  match Parser.parse(text) {
+    :ok(answer) => build_document(text, answer)
     :timed_out => fail ParseError.timed_out
     :canceled | :malformed => fail ParseError.parser_broke
   }
+}
 
-  build_document(text, nodes)
+fn parse_alone(text: Str) -> Parsed {
+  Parsed.ok(parse(text)) catch e { :failed(e) }
 }
 
 // Gives `handle` each text's position and outcome, in order. Each ends up as it would from `parse`.
@@ -133,8 +134,19 @@ fn parse_batch(texts: [Str]) -> List<Parsed> {
   }
 
   batch = texts[..batch_size(texts)]
-  answers = ask_together(batch)
-  List.filled_by(batch.size, at => Parsed.ok(settle(batch[at], answers[at])) catch e { :failed(e) })
+  if batch.size == 1 { return [parse_alone(batch[0])] }
+
+  // If the batch as a whole fails, there's no telling which text is to blame.
+  answers = ask_together(batch) else return batch.map(text => parse_alone(text))
+
+  // A text has less stack and memory in a batch than alone (see parser.py). So one that ran out
+  // gets another try, and one that didn't would have had the same answer alone.
+  List.filled_by(batch.size, at => match answers[at] {
+    :out_of_stack | :out_of_memory => parse_alone(batch[at])
+    :nodes(_) | :rejected(_) => Parsed.ok(build_document(batch[at], answers[at])) catch e {
+      :failed(e)
+    }
+  })
 }
 
 fn batch_size(texts: [Str]) -> Size {
@@ -147,27 +159,21 @@ fn batch_size(texts: [Str]) -> Size {
   texts.size
 }
 
-// If the batch as a whole fails, there's no telling which file is to blame.
-fn ask_together(batch: [Str]) -> List<Answer> {
-  if batch.size > 1 and Parser.parse_each(batch) is :ok(answers) and answers.size == batch.size {
-    return answers
-  }
-
-  List.filled(batch.size, Answer.undecided)
+// Returns none unless there's an answer for each text.
+fn ask_together(batch: [Str]) -> List<Answer>? {
+  :ok(answers) = Parser.parse_each(batch) else return none
+  if answers.size == batch.size { answers } else { none }
 }
 
-fn settle(text: Str, answer: Answer) -> Document {
-  match answer {
-    :nodes(nodes) => build_document(text, nodes)
-    :rejected(rejected) => fail ParseError.not_toml(rejected.message)
-    :undecided => parse(text)
-  }
-}
-
-fn build_document(text: Str, nodes: [Node]) -> Document {
+fn build_document(text: Str, answer: Answer) -> Document {
   require text.size <= max_bytes
 
-  Document { text, root: build_root(nodes), value_count: nodes.size }
+  match answer {
+    :nodes(nodes) => Document { text, root: build_root(nodes), value_count: nodes.size }
+    :rejected(reason) => fail ParseError.not_toml(reason)
+    :out_of_stack => fail ParseError.not_toml("it's nested too deeply")
+    :out_of_memory => fail ParseError.not_toml("it needs too much memory")
+  }
 }
 
 // Says whether the document is sure to stay within the limits on size if this setting is added.

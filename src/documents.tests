@@ -62,12 +62,12 @@ test "an answer that isn't exactly one table is refused" {
   empty: Node = :table([])
   Parser.parse.answer_next(
     each(
-      :ok([]),
-      :ok([:array(0)]),
-      :ok([empty, empty]),
-      :ok([:table(["a"])]),
-      :ok([:table(["a", "a"]), empty, empty]),
-      :ok([:table(["a"]), :array(1 << 50)]),
+      :ok(:nodes([])),
+      :ok(:nodes([:array(0)])),
+      :ok(:nodes([empty, empty])),
+      :ok(:nodes([:table(["a"])])),
+      :ok(:nodes([:table(["a", "a"]), empty, empty])),
+      :ok(:nodes([:table(["a"]), :array(1 << 50)])),
       :malformed,
       :canceled,
     )
@@ -81,7 +81,7 @@ fn string_of(size: Size) -> Node { :scalar(Scalar { kind: :string, text: "x".rep
 
 // What becomes of a small file, if the parser returns this for it.
 fn verdict_on(nodes: List<Node>) -> Text {
-  Parser.parse.answer_next(:ok(nodes))
+  Parser.parse.answer_next(:ok(:nodes(nodes)))
   _ = parse(`motd = "x"`) catch e { return e.message() }
   "accepted"
 }
@@ -120,8 +120,11 @@ test "a parse that takes too long is refused" {
   expect parse("") fails :timed_out
 }
 
-fn parse_alone(text: Str) -> Parsed {
-  Parsed.ok(parse(text)) catch e { :failed(e) }
+test "a document that runs out of stack or memory alone is refused" {
+  Parser.parse.answer_next(:ok(:out_of_stack))
+  expect parse("") fails :not_toml("it's nested too deeply")
+  Parser.parse.answer_next(:ok(:out_of_memory))
+  expect parse("") fails :not_toml("it needs too much memory")
 }
 
 fn parse_in_batches(texts: [Text]) -> List<Parsed> {
@@ -173,6 +176,11 @@ test "a batch that fails gets no document blamed" {
   Parser.parse_each.answer_next(each(:timed_out, :malformed, :ok([]), :ok([:nodes([:table([])])])))
   Parser.parse.answer_next(:timed_out)
   expect parse_batch(["slow = 1", "a = 1"]) == [:failed(:timed_out), parse_alone("a = 1")]
+}
+
+test "a document that runs out of stack or memory in a batch is parsed again alone" {
+  Parser.parse_each.answer_next(:ok([each(:out_of_stack, :out_of_memory), :rejected("no")]))
+  expect parse_batch(["a = 1", "b = 1"]) == [parse_alone("a = 1"), :failed(:not_toml("no"))]
 }
 
 test "each document in a batch has its own limits on what the parser returns" {

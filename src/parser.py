@@ -3,7 +3,7 @@ import datetime
 import resource
 import tomllib
 
-from stet import Answer, Kind, Node, Rejected, Scalar
+from stet import Answer, Kind, Node, Scalar
 
 # tomllib's memory grows with the square of a dotted key's length, so a 60 KB line can take gigabytes
 # before Stet has anything to check. A document within the limits needs far less than this.
@@ -46,27 +46,16 @@ def flatten(document):
 def parse(text):
     limit_memory()
     try:
-        return flatten(tomllib.loads(text))
-    except ValueError as error:  # A TOMLDecodeError, or an integer of thousands of digits.
-        message = str(error)
-    except RecursionError:
-        message = "it's nested too deeply"
-    except MemoryError:
-        message = "it needs too much memory"
-
-    # This is outside the handlers, so that the parser's memory has been freed.
-    raise Rejected(message)
-
-
-def answer(text):
-    try:
         return Answer.nodes(flatten(tomllib.loads(text)))
-    except ValueError as error:
-        return Answer.rejected(Rejected(str(error)))
-    except (RecursionError, MemoryError):
-        return Answer.undecided
+    except ValueError as error:  # A TOMLDecodeError, or an integer of thousands of digits.
+        return Answer.rejected(str(error))
+    except RecursionError:
+        return Answer.out_of_stack
+    except MemoryError:
+        return Answer.out_of_memory
 
 
 def parse_each(texts):
-    limit_memory()
-    return [answer(text) for text in texts]
+    # Python's limit on the stack counts frames, and each call of `parse` here starts two frames deeper
+    # than one that comes straight from Stet. So a text that has enough stack in a batch has enough alone.
+    return [parse(text) for text in texts]

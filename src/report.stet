@@ -1,9 +1,9 @@
 // Words the answers.
 import ./advice { Advice, Prediction, Proposal }
+import ./edit_text { Rewrite }
 import ./layers { Environment, Layer, outcome }
 import ./layout
 import ./order { Order }
-import ./edit_text { Rewrite }
 import ./schema { Shape }
 import ./toml { Key, assignment }
 

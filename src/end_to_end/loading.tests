@@ -109,14 +109,14 @@ test "the schema's and the order's problems don't stop at the first" with scenar
 }
 
 fn parse_next_as_motd(text: Str) {
-  Parser.parse.answer_next(:ok([:table(["motd"]), string_node(text)]))
+  Parser.parse.answer_next(:ok(:nodes([:table(["motd"]), string_node(text)])))
 }
 
 test "too much from the parser is a problem in that file" with scenarios {
   with_folder(only_prod(`motd = "string"`, [("app.toml", `motd = "x"`)]), () => {
     // The order is parsed first, then the schema, any typed key and value, and then the layer.
     command = each("check", "explain prod", "suggest prod motd hello")
-    Parser.parse.answer_next(:ok([:table(["prod"]), :array(1), string_node("app.toml")]))
+    Parser.parse.answer_next(:ok(:nodes([:table(["prod"]), :array(1), string_node("app.toml")])))
     parse_next_as_motd("string")
     if command.starts_with("suggest") {
       parse_next_as_motd("xxxx")  // This is the marker that follows a typed key.
