@@ -240,4 +240,4 @@ Beside the tests in src/, these run the built program:
 - test/owners.py edits another user's file, with and without the right to give files away. It needs root.
 - test/edges.py makes the largest edit that's allowed at each limit, and loads the file again.
 - test/tenants.py gives each command 10 seconds on 5,000 tenants' files, and then breaks some of them.
-- test/large.py runs the largest files, and hostile ones, and test/run.sh tries links and pipes.
+- test/large.py runs the largest files, and hostile ones, and test/links_and_pipes.sh tries links and pipes.

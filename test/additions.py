@@ -5,16 +5,12 @@ The files are random, with names that need quotes, and with strings and arrays t
 """
 import datetime
 import json
-import os
-import random
-import subprocess
-import sys
 import tomllib
 from pathlib import Path
 
+from harness import answered, rounds, run
 from layouts import Layout, draw_text, exact, instructions_in, parse_addition
 
-ROUNDS = int(sys.argv[1]) if len(sys.argv) > 1 else 120
 NAMES = ["a", "a", "b", "1", "a.b", "", "é😀", "]#{=", "\\u0061", "\"'\\", "\b\t\n\f\r"]
 
 # Each type in the schema, and how to draw one of its values.
@@ -56,8 +52,7 @@ def check_round(rng):
     Path("schema.toml").write_bytes(Layout(rng, schema).text.encode())
 
     typed_key = ".".join(json.dumps(name, ensure_ascii=False) for name in key)
-    command = [os.environ["PROGRAM"], ".", "suggest", "--", "prod", typed_key, layout.value(value, None)]
-    answer = subprocess.run(command, check=True, stdout=subprocess.PIPE, encoding="utf-8").stdout
+    answer = answered(run("suggest", "--", "prod", typed_key, layout.value(value, None)))
     [instruction] = instructions_in(answer)
     table, _ = parse_addition(instruction)
 
@@ -73,6 +68,5 @@ def check_round(rng):
 
 
 Path("order.toml").write_text('prod = ["app.toml"]')
-for seed in range(ROUNDS):
-    print("seed", seed, flush=True)
-    check_round(random.Random(seed))
+for _, rng in rounds(120):
+    check_round(rng)

@@ -1,15 +1,12 @@
 #!/usr/bin/env python3
 """Runs `set --in` on random folders, and compares it with a plain model, and with `set` alone."""
 import copy
-import random
 import re
-import sys
 
 from editing import all_files, check_edit, settings, winners
-from folders import Folder, answered, histories, put, run
+from folders import Folder, histories, put
+from harness import answered, rounds, run
 from layouts import Layout, exact
-
-ROUNDS = int(sys.argv[1]) if len(sys.argv) > 1 else 25
 
 
 def check_set_in(folder):
@@ -43,8 +40,7 @@ def check_same_choice(folder):
         assert answered(run("set", "--in", chosen[1], *rest)) == preview
 
 
-for seed in range(ROUNDS):
-    print("seed", seed, flush=True)
-    folder = Folder(random.Random(seed))
+for _, rng in rounds(25):
+    folder = Folder(rng)
     check_set_in(folder)
     check_same_choice(folder)

@@ -1,10 +1,10 @@
 #!/usr/bin/env python3
 """Replaces files over and over during runs, as `sed -i` does. A disk such as ext4 then gives one
 file's inode to the next, though no file ever has two names."""
-import os
-import subprocess
 import threading
 from pathlib import Path
+
+from harness import answered, run
 
 TENANTS = 10
 texts = {f"t{n}.toml": f"timeout = {n}" for n in range(TENANTS)}
@@ -26,5 +26,4 @@ def churn():
 replace_all()
 threading.Thread(target=churn, daemon=True).start()
 for command in [["check"], ["explain", "t0"], ["suggest", "t0", "timeout", "7"]] * 15:
-    result = subprocess.run([os.environ["PROGRAM"], ".", *command], capture_output=True, text=True)
-    assert (result.returncode, result.stderr) == (0, ""), result
+    answered(run(*command))

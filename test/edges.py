@@ -2,7 +2,7 @@
 """Makes the largest edits that `suggest` allows at each limit, and checks that the file still loads."""
 from pathlib import Path
 
-from folders import answered, run
+from harness import answered, run
 from layouts import parse_addition
 
 MAX_BYTES = 1 << 20

@@ -3,16 +3,14 @@
 
 The model merges whole trees. The text that `set` should leave is made by following `suggest`'s words.
 """
-import random
 import re
-import sys
 import tomllib
 from pathlib import Path
 
-from folders import Folder, answered, histories, leaves, put, run, table_at
+from folders import Folder, histories, leaves, put, table_at
+from harness import answered, rounds, run
 from layouts import Layout, exact, instructions_in, parse_key, read_value
 
-ROUNDS = int(sys.argv[1]) if len(sys.argv) > 1 else 25
 ARRAY_RULE = "  (arrays are replaced whole, so no items come from lower layers)"
 
 
@@ -125,8 +123,7 @@ def check_unset(folder):
 
 
 if __name__ == "__main__":
-    for seed in range(ROUNDS):
-        print("seed", seed, flush=True)
-        folder = Folder(random.Random(seed))
+    for _, rng in rounds(25):
+        folder = Folder(rng)
         check_set(folder)
         check_unset(folder)

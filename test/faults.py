@@ -5,14 +5,12 @@ An environment that has a damaged layer gets an error that names it, whichever s
 and whether or not that layer is overridden. The others are still explained.
 """
 import copy
-import random
-import sys
 import tomllib
 from pathlib import Path
 
-from folders import ENVIRONMENTS, FILES, NAMES, SCALARS, Folder, answered, run
+from folders import ENVIRONMENTS, FILES, NAMES, SCALARS, Folder
+from harness import answered, rounds, run
 
-ROUNDS = int(sys.argv[1]) if len(sys.argv) > 1 else 48
 TYPES = {name: type(values[0]) for name, values in SCALARS.items()}
 
 
@@ -132,6 +130,5 @@ def check_round(rng, first_damage):
 
 # Half of the rounds start with a wrong type or name, since those have the most places to hide.
 SCHEDULE = DAMAGES[:2] * 2 + DAMAGES
-for seed in range(ROUNDS):
-    print("seed", seed, flush=True)
-    check_round(random.Random(seed), SCHEDULE[seed % len(SCHEDULE)])
+for seed, rng in rounds(48):
+    check_round(rng, SCHEDULE[seed % len(SCHEDULE)])

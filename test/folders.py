@@ -4,12 +4,11 @@ A key is a tuple of names. Each setting has only a few values, so that layers of
 """
 import datetime as dt
 import math
-import os
 import re
-import subprocess
 import tomllib
 from pathlib import Path
 
+from harness import answered, run
 from layouts import Layout, exact, read_value
 
 FILES = ["a.toml", "b.toml", "c.toml", "sub/a.toml"]
@@ -162,15 +161,6 @@ def histories(trees, files):
     for file in files:
         merge_into(merged, trees[file], file)
     return dict(leaves(merged))
-
-
-def run(*arguments):
-    return subprocess.run([os.environ["PROGRAM"], ".", *arguments], capture_output=True, encoding="utf-8")
-
-
-def answered(result):
-    assert (result.returncode, result.stderr) == (0, ""), result
-    return result.stdout
 
 
 def read_paragraph(paragraph):

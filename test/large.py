@@ -1,13 +1,9 @@
 #!/usr/bin/env python3
 """Runs the built program on the largest files that it accepts, and on ones made to exhaust tomllib."""
-import os
 import resource
-import subprocess
 from pathlib import Path
 
-
-def run(*arguments):
-    return subprocess.run([os.environ["PROGRAM"], ".", *arguments], capture_output=True, text=True)
+from harness import run
 
 
 def expect_refusal(source, message):

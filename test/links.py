@@ -5,15 +5,12 @@ The file that an answer names is edited on the real disk. Each environment is th
 program would read it, through any links, to see whom the edit reached.
 """
 import os
-import random
 import re
-import sys
 import tomllib
 from pathlib import Path
 
-from folders import answered, run
+from harness import answered, rounds, run
 
-ROUNDS = int(sys.argv[1]) if len(sys.argv) > 1 else 40
 FILES = ["a.toml", "b.toml", "c.toml", "sub/a.toml", "sub/b.toml"]
 NAMES = FILES + ["linked/a.toml"]  # `linked` leads to `sub`.
 ENVIRONMENTS = ["one", "two", "three"]
@@ -88,8 +85,7 @@ def check_round(rng):
 
 
 top = Path.cwd()
-for seed in range(ROUNDS):
-    print("seed", seed, flush=True)
+for seed, rng in rounds(40):
     (top / str(seed)).mkdir()
     os.chdir(top / str(seed))
-    check_round(random.Random(seed))
+    check_round(rng)

@@ -5,16 +5,14 @@ The model merges whole trees, and finds the best edit by trying it in every laye
 is then made to the file's text, as it's worded, and the program is asked again.
 """
 import copy
-import random
 import re
-import sys
 import tomllib
 from pathlib import Path
 
-from folders import ENVIRONMENTS, Folder, answered, histories, put
+from folders import ENVIRONMENTS, Folder, histories, put
+from harness import answered, rounds
 from layouts import exact, instructions_in, read_value
 
-ROUNDS = int(sys.argv[1]) if len(sys.argv) > 1 else 60
 UNSET = (None, None)
 
 
@@ -90,8 +88,7 @@ def check_suggestion(folder):
     folder.expect_explained(target, ())
 
 
-for seed in range(ROUNDS):
-    print("seed", seed, flush=True)
-    folder = Folder(random.Random(seed))
+for _, rng in rounds(60):
+    folder = Folder(rng)
     check_suggestion(folder)
     folder.expect_explained(folder.rng.choice(ENVIRONMENTS), folder.draw_prefix())

@@ -8,6 +8,8 @@ import subprocess
 import sys
 from pathlib import Path
 
+from harness import run
+
 SERVICE = 1234
 NO_CHOWN = ["setpriv", "--bounding-set=-chown"]
 FILE = Path("prod.toml")
@@ -17,7 +19,7 @@ if os.geteuid() != 0 or not shutil.which("setpriv") or subprocess.run([*NO_CHOWN
     sys.exit()
 
 
-def edit(prefix, mode, acl=None):
+def edit(launcher, mode, acl=None):
     """Returns the exit code, and then the file's text, owner and mode."""
     FILE.unlink(missing_ok=True)
     FILE.write_text("timeout = 5")
@@ -26,8 +28,7 @@ def edit(prefix, mode, acl=None):
     if acl:
         entries = b"".join(struct.pack("<HHi", *entry) for entry in acl)
         os.setxattr(FILE, "system.posix_acl_access", struct.pack("<I", 2) + entries)
-    command = [*prefix, os.environ["PROGRAM"], ".", "set", "prod", "timeout", "7"]
-    result = subprocess.run(command, capture_output=True, text=True)
+    result = run("set", "prod", "timeout", "7", launcher=launcher)
     assert result.returncode == 0 or "prod.toml: wasn't edited, since its owner" in result.stderr, result
     assert sorted(os.listdir()) == ["order.toml", "prod.toml", "schema.toml"], os.listdir()
     return result.returncode, FILE.read_text(), FILE.stat().st_uid, FILE.stat().st_mode & 0o7777

@@ -5,16 +5,14 @@ A file has none, a few, about 100 or many more, spread over its tables and array
 The schema and the order get them too.
 """
 import json
-import random
 import re
-import sys
 import tomllib
 from pathlib import Path
 
-from folders import FILES, NAMES, SCALARS, answered, run
+from folders import FILES, NAMES, SCALARS
+from harness import answered, rounds, run
 from layouts import Layout
 
-ROUNDS = int(sys.argv[1]) if len(sys.argv) > 1 else 16
 COUNTS = [0, 1, 2, 99, 100, 101, 102, 350, 1_200]
 
 
@@ -124,6 +122,5 @@ def check_round(rng):
     expect_from_every_command(save(rng, "order.toml", draw_order(rng, rng.choice(COUNTS[1:])), planted_in_order))
 
 
-for seed in range(ROUNDS):
-    print("seed", seed, flush=True)
-    check_round(random.Random(seed))
+for _, rng in rounds(16):
+    check_round(rng)

@@ -4,15 +4,13 @@
 The files are random. An array may be in brackets or in sections, with more sections inside its items,
 other tables in between, and strings that look like headers. A lower layer has the same settings.
 """
-import random
-import sys
 import tomllib
 from pathlib import Path
 
-from folders import answered, leaves, put, run, table_at
+from folders import leaves, put, table_at
+from harness import answered, rounds, run
 from layouts import Layout, draw_text, exact, instructions_in, parse_addition, parse_removal
 
-ROUNDS = int(sys.argv[1]) if len(sys.argv) > 1 else 60
 NAMES = ["a", "a", "ab", "b", "a.b", "", "é😀", "]]#", "\"'\\\n"]
 
 
@@ -66,6 +64,5 @@ def check_round(rng):
 
 
 Path("order.toml").write_text('prod = ["base.toml", "app.toml"]')
-for seed in range(ROUNDS):
-    print("seed", seed, flush=True)
-    check_round(random.Random(seed))
+for _, rng in rounds(60):
+    check_round(rng)

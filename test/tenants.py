@@ -1,16 +1,12 @@
 #!/usr/bin/env python3
 """Runs every command on 5,000 tenants with a file each, and gives it 10 seconds."""
-import os
-import subprocess
+import functools
 from pathlib import Path
 
+import harness
+
 TENANTS = [f"t{n}" for n in range(1, 5001)]
-
-
-def run(*arguments, seconds=10):
-    command = [os.environ["PROGRAM"], ".", *arguments]
-    return subprocess.run(command, capture_output=True, text=True, timeout=seconds)
-
+run = functools.partial(harness.run, seconds=10)
 
 Path("order.toml").write_text("".join(f'{name} = ["base.toml", "{name}.toml"]\n' for name in ["prod", *TENANTS]))
 Path("schema.toml").write_text('timeout = "integer"\nlimit = "integer"\n')

@@ -7,6 +7,8 @@ import subprocess
 import time
 from pathlib import Path
 
+from harness import PROGRAM
+
 Path("c/sub").mkdir(parents=True)
 Path("link").symlink_to("c")
 Path("c/order.toml").write_text('prod = ["prod.toml"]')
@@ -23,7 +25,7 @@ SPELLINGS = [
 lock = os.open("c", os.O_RDONLY)
 fcntl.flock(lock, fcntl.LOCK_EX)
 runs = [
-    subprocess.Popen([os.environ["PROGRAM"], path, "set", "prod", f"k{at}", "1"], cwd=cwd)
+    subprocess.Popen([PROGRAM, path, "set", "prod", f"k{at}", "1"], cwd=cwd)
     for at, (cwd, path) in enumerate(SPELLINGS)
 ]
 time.sleep(2)
@@ -40,7 +42,7 @@ shutil.copytree("c", "new")
 old_lock, new_lock = os.open("c", os.O_RDONLY), os.open("new", os.O_RDONLY)
 fcntl.flock(old_lock, fcntl.LOCK_EX)
 fcntl.flock(new_lock, fcntl.LOCK_EX)
-run = subprocess.Popen([os.environ["PROGRAM"], "c/.", "set", "prod", "late", "1"])
+run = subprocess.Popen([PROGRAM, "c/.", "set", "prod", "late", "1"])
 time.sleep(1)
 os.rename("c", "old")
 os.rename("new", "c")

@@ -1,5 +1,5 @@
 #!/bin/sh
-# Runs the built program, $PROGRAM, on the kinds of file that only a real disk has.
+# Runs the built program, $PROGRAM, on links, named pipes and modes, as only a real disk has them.
 set -eu
 
 # Runs the program, and checks its exit code and that it printed some text.
