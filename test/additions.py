@@ -8,6 +8,7 @@ import json
 import tomllib
 from pathlib import Path
 
+from folders import put
 from harness import answered, rounds, run
 from layouts import Layout, draw_text, exact, instructions_in, parse_addition
 
@@ -57,14 +58,10 @@ def check_round(rng):
     table, _ = parse_addition(instruction)
 
     # The file still parses, the setting has the value, and nothing else has changed.
-    parent = tree
-    for name in key[:-1]:
-        parent = parent.setdefault(name, {})
-    parent[key[-1]] = value
+    put(tree, key, value)
     assert exact(tomllib.loads(layout.edited([instruction]))) == exact(tree), (layout.text, answer)
 
-    on_the_way = [place for place in layout.places if place == key[: len(place)]]
-    assert table == max(on_the_way, key=len), (layout.text, answer)
+    assert table == layout.deepest_place(key), (layout.text, answer)
 
 
 Path("order.toml").write_text('prod = ["app.toml"]')

@@ -3,17 +3,17 @@
 import copy
 import re
 
-from editing import all_files, check_edit, settings, winners
+from edit_checks import all_files, check_edit, settings
 from folders import Folder, histories, put
 from harness import answered, rounds, run
-from layouts import Layout, exact
+from layouts import exact
 
 
 def check_set_in(folder):
     target, key, value = folder.draw_proposal()
     layers = folder.order[target]
-    file, writer, before = folder.rng.choice(layers), Layout(folder.rng, {}), winners(folder, key)
-    operands, files = [target, writer.key(key), writer.value(value, None)], all_files()
+    file, before = folder.rng.choice(layers), folder.winners(key)
+    operands, files = folder.operands(target, key, value), all_files()
     edited = copy.deepcopy(folder.trees)
     put(edited[file], key, value)
     outcome, source = histories(edited, layers)[key][0]
@@ -32,9 +32,7 @@ def check_set_in(folder):
 
 
 def check_same_choice(folder):
-    target, key, value = folder.draw_proposal()
-    writer = Layout(folder.rng, {})
-    rest = ["--dry-run", "--", target, writer.key(key), writer.value(value, None)]
+    rest = ["--dry-run", "--", *folder.operands(*folder.draw_proposal())]
     preview = answered(run("set", *rest))
     if chosen := re.match(r"Would edit (\S+):\n", preview):
         assert answered(run("set", "--in", chosen[1], *rest)) == preview

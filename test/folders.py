@@ -15,6 +15,7 @@ FILES = ["a.toml", "b.toml", "c.toml", "sub/a.toml"]
 ENVIRONMENTS = ["one", "two", "three", "eu west"]
 NAMES = ["a", "a", "b", "A", "ab", "1", "a.b", "", "é😀", "e\u0301", '"a"', "a = 1 #", "\t\n"]
 NOON = dt.datetime(2027, 1, 6, 12)
+UNSET = (None, None)  # The value and the file of a setting that no layer sets.
 
 # These look alike, or are equal to Python, but are different values.
 SCALARS = {
@@ -128,12 +129,24 @@ class Folder:
         key = self.rng.choice(list(self.settings))
         return self.rng.choice(ENVIRONMENTS), key, self.rng.choice(self.settings[key])
 
+    def winners(self, key, trees=None):
+        """Maps each environment, as order.toml lists them, to its value and the file that set it."""
+        order = tomllib.loads(Path("order.toml").read_text())
+        return {name: histories(trees or self.trees, files).get(key, [UNSET])[0] for name, files in order.items()}
+
+    def typed_key(self, key):
+        return Layout(self.rng, {}).key(key)
+
+    def operands(self, environment, key, value):
+        """Spells a proposal in a random way, as it's typed for `suggest` or `set`."""
+        writer = Layout(self.rng, {})
+        return [environment, writer.key(key), writer.value(value, None)]
+
     def explain(self, environment, prefix):
-        return run("explain", "--", environment, *([Layout(self.rng, {}).key(prefix)] if prefix else []))
+        return run("explain", "--", environment, *([self.typed_key(prefix)] if prefix else []))
 
     def suggest(self, environment, key, value):
-        writer = Layout(self.rng, {})
-        return run("suggest", "--", environment, writer.key(key), writer.value(value, None))
+        return run("suggest", "--", *self.operands(environment, key, value))
 
     def expect_explained(self, environment, prefix):
         merged = histories(self.trees, self.order[environment])

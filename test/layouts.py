@@ -35,6 +35,10 @@ class Layout:
             yield section.key, section.brackets, line
             line += section.text.count("\n")
 
+    def deepest_place(self, key):
+        """Returns the key of the deepest table on the way to `key` that has its own header or braces."""
+        return max((place for place in self.places if place == key[: len(place)]), key=len)
+
     def edited(self, instructions):
         """Returns the text after doing just what the instructions say. All that they name has to be there."""
         *removals, last = instructions

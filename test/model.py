@@ -9,15 +9,9 @@ import re
 import tomllib
 from pathlib import Path
 
-from folders import ENVIRONMENTS, Folder, histories, put
+from folders import ENVIRONMENTS, UNSET, Folder, put
 from harness import answered, rounds
 from layouts import exact, instructions_in, read_value
-
-UNSET = (None, None)
-
-
-def winners(trees, order, key):
-    return {name: histories(trees, files).get(key, [UNSET])[0] for name, files in order.items()}
 
 
 def read_names(text):
@@ -46,14 +40,13 @@ def working_layers(answer):
 
 def try_each_layer(folder, target, key, value):
     """Maps each layer that gives the value to the environments that it changes and takes over."""
-    before, outcomes = winners(folder.trees, folder.order, key), {}
-    in_order = list(tomllib.loads(Path("order.toml").read_text()))
+    before, outcomes = folder.winners(key), {}
     for file in folder.order[target]:
         edited = copy.deepcopy(folder.trees)
         put(edited[file], key, value)
-        after = winners(edited, folder.order, key)
+        after = folder.winners(key, edited)
         if after[target][0] == exact(value):
-            affected = [name for name in in_order if name != target and after[name] != before[name]]
+            affected = [name for name in before if name != target and after[name] != before[name]]
             changed = [name for name in affected if after[name][0] != before[name][0]]
             outcomes[file] = (changed, [name for name in affected if name not in changed])
     return outcomes
@@ -62,7 +55,7 @@ def try_each_layer(folder, target, key, value):
 def check_suggestion(folder):
     target, key, value = folder.draw_proposal()
     answer = answered(folder.suggest(target, key, value))
-    before = winners(folder.trees, folder.order, key)
+    before = folder.winners(key)
     now, source = before[target]
     assert answer.startswith("No edit is needed") == (now == exact(value)), answer
     if now == exact(value):

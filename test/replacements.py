@@ -59,8 +59,7 @@ def check_round(rng):
     own_headers = [header for header in layout.headers() if header[0][: len(key)] == key]
     assert [parse_removal(each) for each in instructions[:-1]] == own_headers, (layout.text, answer)
     if own_headers:
-        on_the_way = [place for place in layout.places if place == key[: len(place)]]
-        assert parse_addition(instructions[-1])[0] == max(on_the_way, key=len), (layout.text, answer)
+        assert parse_addition(instructions[-1])[0] == layout.deepest_place(key), (layout.text, answer)
 
 
 Path("order.toml").write_text('prod = ["base.toml", "app.toml"]')
