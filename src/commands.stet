@@ -42,7 +42,7 @@ pub fn explain(config: Folder, name: Str, typed_key: Text?) -> Text {
   loaded = config.load(Map.of_pairs([(name, files)]))[0]
 
   // The answer counts the environments that use a file by its name, so it mustn't have another.
-  for warning in config.refuse_other_names(files) { io.print_error("whoset: {warning}") }
+  for warning in config.refuse_second_names(files) { io.print_error("whoset: {warning}") }
   report.explanation(loaded, key, config.order)
 }
 

@@ -115,7 +115,7 @@ fn parse_alone(text: Str) -> Parsed {
 }
 
 // Gives `handle` each text's position and outcome, in order. Each ends up as it would from `parse`.
-pub fn parse_each(texts: [Str], handle: fn(Size, take Parsed)) {
+pub fn parse_all(texts: [Str], handle: fn(Size, take Parsed)) {
   var at: Size = 0
   while at < texts.size {
     for parsed in take parse_batch(texts[at..]) {

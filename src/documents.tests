@@ -129,7 +129,7 @@ test "a document that runs out of stack or memory alone is refused" {
 
 fn parse_in_batches(texts: [Text]) -> List<Parsed> {
   var all = List<Parsed>()
-  parse_each(texts.map(text => text[..]), (at, parsed) => {
+  parse_all(texts.map(text => text[..]), (at, parsed) => {
     expect at == all.size
     all.push(parsed)
   })

@@ -74,7 +74,7 @@ fn files_in(environments: Order) -> Set<Text> {
 
 // Fails if the rest of the order has another name for one of `files`, which `load` only notices if
 // it reads both. This reads none. Returns a warning for each name that it couldn't follow.
-pub fn Folder.refuse_other_names(self, files: [Text]) -> List<Text> {
+pub fn Folder.refuse_second_names(self, files: [Text]) -> List<Text> {
   ours = Set.of(files)
   others = files_in(@order).filter(file => not ours.has(file))
   inputs.refuse_second_names(
@@ -105,7 +105,7 @@ fn Folder.load_layers(self, files: [Text]) -> Map<Text, Frozen<Layer>> {
   })
 
   var loaded = Map<Text, Frozen<Layer>>()
-  documents.parse_each(readable.map(snapshot => snapshot.text[..]), (at, parsed) => {
+  documents.parse_all(readable.map(snapshot => snapshot.text[..]), (at, parsed) => {
     file = readable[at].input.name
     layer = @check_layer(file, parsed) catch e {
       problems[file] = e.problems

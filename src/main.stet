@@ -49,8 +49,8 @@ fn answer(options: Options) -> Text {
   schema_file = input_for(:schema, options.schema, path, "schema.toml")
   _lock: io.Lock? = if options.command.may_write() {
     saving.lock(path) catch e {
-      // A folder that can't be locked is most likely missing or unreadable. Opening it then fails
-      // with the message that every other command gives. The lock's is for a folder that does open.
+      // A folder that can't be locked is most likely missing or unreadable. It's opened here only
+      // so that the run fails as any other command would. If it does open, the lock is to blame.
       _ = Folder.open(path, order_file, schema_file)
       fail e
     }

@@ -6,8 +6,8 @@ from pathlib import Path
 from harness import run
 
 
-def expect_refusal(source, message):
-    Path("high.toml").write_text(source)
+def expect_refusal(text, message):
+    Path("high.toml").write_text(text)
     result = run("explain", "small")
     assert (result.returncode, result.stdout) == (1, ""), result
     assert result.stderr == f"whoset: high.toml: {message}\n", result.stderr
