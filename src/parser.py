@@ -1,5 +1,6 @@
 """The Python side of parser.stet. It only parses: documents.stet limits what comes back."""
 import datetime
+import functools
 import resource
 import tomllib
 
@@ -21,6 +22,7 @@ SCALARS = {
 }
 
 
+@functools.cache  # Once is enough for a whole batch.
 def limit_memory():
     soft, hard = resource.getrlimit(resource.RLIMIT_DATA)
     if soft == resource.RLIM_INFINITY or soft > MAX_MEMORY:
